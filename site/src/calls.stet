@@ -1,0 +1,32 @@
+// The calls, what each asks of a dancer, and which of them a lag points to.
+import ./green { Green, Pose }
+
+pub table Call | label: Str {
+  hop          | "Hop"
+  back         | "Hop back"
+  left         | "Turn left"
+  right        | "Turn right"
+}
+
+// Returns the call that is `lag` places before the latest, or none if the history is too short.
+pub fn call_at(history: [Call], lag: Int) -> Call? {
+  if 0 <= lag < history.size { history[history.size - 1 - lag] } else { none }
+}
+
+// Returns where a call takes a dancer who meets nobody. One who has no call yet waits, and one
+// whose way is closed by the edge or an obstacle hops on the spot.
+pub fn aim(green: Green, from: Pose, call: Call?) -> Pose {
+  claim result.spot == from.spot or green.is_open(result.spot)
+  claim (result.spot.x - from.spot.x).abs() + (result.spot.y - from.spot.y).abs() <= 1
+  claim result.spot == from.spot or result.facing == from.facing
+
+  wanted = match call {
+    some(:hop) => Pose { ..from, spot: from.ahead() }
+    some(:back) => Pose { ..from, spot: from.behind() }
+    some(:left) => Pose { ..from, facing: from.facing.left() }
+    some(:right) => Pose { ..from, facing: from.facing.right() }
+    none => from
+  }
+
+  if green.is_open(wanted.spot) { wanted } else { from }
+}
