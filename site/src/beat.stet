@@ -8,10 +8,14 @@ pub data Dancer { pose: Pose, lag: Int }
 // What one dancer did on one beat. `call` is none while their lag points before the first call.
 pub data Step { before: Dancer, call: Call?, is_bump: Bool, is_clash: Bool, after: Dancer }
 
-pub spec fn are_apart(dancers: [Dancer]) -> Bool {
-  every i in 0..dancers.size {
-    every j in 0..dancers.size { i == j or dancers[i].pose.spot != dancers[j].pose.spot }
+// Whether everyone is on open ground, has a spot of their own, and isn't ahead of the calls.
+pub fn is_sound(green: Green, dancers: [Dancer]) -> Bool {
+  for i, dancer in dancers {
+    if dancer.lag < 0 or not green.is_open(dancer.pose.spot) { return false }
+    if dancers[..i].any(other => other.pose.spot == dancer.pose.spot) { return false }
   }
+
+  true
 }
 
 // Returns each dancer's step on the beat of the last call in `history`.
@@ -52,7 +56,7 @@ pub fn perform(green: Green, dancers: [Dancer], history: [Call]) -> List<Step> {
     }
   }
 
-  claim if are_apart(dancers) { are_apart(result.map(step => step.after)) }
+  claim if is_sound(green, dancers) { is_sound(green, result.map(step => step.after)) }
 
   // A pair who end face to face clash, and are back in time. Otherwise a bump costs one count.
   claim every one in result {
