@@ -1,11 +1,23 @@
 // The calls, what each asks of a dancer, and which of them a lag points to.
 import ./green { Green, Pose }
 
-pub table Call | label: Str {
-  hop          | "Hop"
-  back         | "Hop back"
-  left         | "Turn left"
-  right        | "Turn right"
+pub table Call | label: Str   | letter: Str {
+  hop          | "Hop"        | "H"
+  back         | "Hop back"   | "B"
+  left         | "Turn left"  | "L"
+  right        | "Turn right" | "R"
+}
+
+// A history is written with a letter for each call, as in "HHLB".
+pub fn write(history: [Call]) -> Text { history.map(call => call.letter).join("") }
+
+pub fn read(letters: Str) -> List<Call>? {
+  var history = List<Call>()
+  for letter in letters.chars {
+    history.push(try Call.all.first_where(call => call.letter == "{letter}"))
+  }
+
+  history
 }
 
 // Returns the call that is `lag` places before the latest, or none if the history is too short.

@@ -44,3 +44,9 @@ test "the edge and an obstacle leave a dancer hopping on the spot" {
 test "a dancer with no call waits" {
   expect aim(lawn, pose(1, 1, :east), none) == pose(1, 1, :east)
 }
+
+test "a written history reads back" (history: List<Call>) { expect read(write(history)) == history }
+
+expect write([:hop, :back, :left, :right]) == "HBLR"
+expect read("HXL") is none
+expect read("Hé") is none
