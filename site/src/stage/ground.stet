@@ -1,0 +1,52 @@
+// What lies flat on the green: its spots, the formation's marks, and the pointers underfoot.
+import ../rules/cast { Member }
+import ../rules/green { Green, Pose }
+import ./layout { spot_depth, spot_width }
+
+// A round with a point at the top, which is turned to show a facing.
+pub const pointer = "M0 -47L25 -20A32 32 0 1 1 -25 -20Z"
+
+pub const slant = "scale(1 0.8)"
+
+pub view Lawn(green: Green) {
+  <rect
+    x="-7"
+    y="-7"
+    width={green.width * spot_width + 14}
+    height={green.height * spot_depth + 14}
+    rx="14"
+    fill="#a9d374"
+    stroke="#f6fbe8"
+    stroke-width="3"
+  />
+  for y in 0..green.height {
+    for x in 0..green.width if (x + y) % 2 == 0 {
+      <rect
+        x={x * spot_width}
+        y={y * spot_depth}
+        width={spot_width}
+        height={spot_depth}
+        rx="8"
+        fill="#9bca66"
+      />
+    }
+  }
+}
+
+pub view Mark(member: Member, pose: Pose) {
+  <g class="mark" data-who={member.name} transform={layout.place(pose.spot)}>
+    <path
+      d={pointer}
+      transform="{slant} rotate({layout.degrees(pose.facing)}) scale(1.08)"
+      fill="#fffdf6"
+      fill-opacity="0.72"
+      stroke={member.color}
+      stroke-width="3"
+      stroke-dasharray="7 5"
+      stroke-linejoin="round"
+    />
+    <text y="9" text-anchor="middle" font-size="26" font-weight="700" fill={member.color}>
+      {member.initial}
+    </text>
+  </g>
+}

@@ -1,0 +1,39 @@
+// The picture of a dance at one beat.
+import ../rules/cast
+import ../rules/dance { Dance }
+import ./ground
+import ./layout { spot_depth, spot_width }
+import ./performer { Performer }
+import ./props
+
+const margin = 26
+const headroom = 150
+
+pub view Stage(dance: Dance) {
+  green = dance.figure.green
+  (width, depth) = (green.width * spot_width, green.height * spot_depth)
+
+  <svg
+    class="stage"
+    viewBox="{-margin} {-headroom} {width + 2 * margin} {depth + headroom + margin}"
+    role="img"
+    aria-label="The village green, {green.width} spots wide and {green.height} deep"
+  >
+    <ground.Lawn green={green}/>
+    for i, mark in dance.figure.marks key i { <ground.Mark member={cast.member(i)} pose={mark}/> }
+
+    // The rows are drawn from the back, so that whoever is nearer stands in front.
+    for row in 0..green.height { <Row dance={dance} row={row}/> }
+  </svg>
+}
+
+view Row(dance: Dance, row: Int) {
+  for obstacle in dance.figure.green.obstacles if obstacle.spot.y == row key obstacle.spot.x {
+    <g class="obstacle" transform={layout.place(obstacle.spot)}>
+      <props.Picture prop={obstacle.prop}/>
+    </g>
+  }
+  for i, dancer in dance.dancers if dancer.pose.spot.y == row key i {
+    <Performer member={cast.member(i)} dancer={dancer}/>
+  }
+}
