@@ -5,6 +5,8 @@ import ./ground
 import ./layout { spot_depth, spot_width }
 import ./performer { Performer }
 import ./props
+import ./musician { Musician }
+import ./village { Daisies, Village }
 
 const margin = 26
 const headroom = 150
@@ -19,6 +21,8 @@ pub view Stage(dance: Dance) {
     role="img"
     aria-label="The village green, {green.width} spots wide and {green.height} deep"
   >
+    <g transform="translate({width / 2} 0)"><Village/><Daisies/></g>
+    <g transform="translate({width - spot_width} -18) scale(0.9)"><Musician/></g>
     <ground.Lawn green={green}/>
     for i, mark in dance.figure.marks key i { <ground.Mark member={cast.member(i)} pose={mark}/> }
 
