@@ -69,6 +69,11 @@ main {
 
 .desk { display: flex; flex-direction: column; grid-area: desk; gap: 0.8rem; min-width: 0; }
 
+.panel { padding: 0.6rem 0.9rem; border: 1px solid var(--rule); border-radius: 1rem; background: var(--panel); }
+.panel > header { display: flex; align-items: baseline; justify-content: space-between; margin-bottom: 0.35rem; }
+.panel > header h3 { margin: 0; font-size: 1.1rem; }
+.panel > header p { color: var(--muted-foreground); font-size: 0.85rem; }
+
 .call-icon { flex: none; width: var(--icon-size, 1.15em); height: var(--icon-size, 1.15em); }
 
 /* A narrow screen has one column, with the buttons right under the green. */

@@ -1,5 +1,7 @@
 import ./game
 import ./panels/call_pad { CallPad }
+import ./panels/ribbon { Ribbon }
+import ./panels/roster { Roster }
 import ./rules/programme
 import ./stage/stage { Stage }
 
@@ -8,8 +10,8 @@ view Page() {
     <header class="masthead"><h1>"Dancers a Beat Behind"</h1></header>
     <main>
       <Heading/>
-      <div class="scene"><Stage dance={game.current}/></div>
-      <div class="desk"><CallPad/></div>
+      <div class="scene"><Stage dance={game.current}/><Ribbon dance={game.current}/></div>
+      <div class="desk"><CallPad/><Roster dance={game.current}/></div>
     </main>
   </div>
 }

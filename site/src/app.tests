@@ -1,5 +1,5 @@
-import test_tabs { open_tab }
-import ./reading { call_out, dancers, marks, tally }
+import test_tabs { css, open_tab, role }
+import ./reading { call_out, dancers, marks, ribbon, roster, tally, thought }
 
 with test_tabs
 
@@ -28,4 +28,36 @@ test "after a clash with Ada, Old Col obeys at once" {
   tab = open_tab("/")
   call_out(tab, "HLR")
   expect dancers(tab) == "1,3> 2,1> 1,2<"
+}
+
+test "the ribbon, the roster and the bubbles agree on what each dancer does next" {
+  tab = open_tab("/")
+  expect ribbon(tab) == ["wait C", "wait", "wait B", "next A"]
+  expect roster(tab) == ["in time: Your next call", "1 behind: Waits", "3 behind: Waits"]
+  expect ["ada", "ben", "col"].map(name => thought(tab, name)) == ["none", "wait", "wait"]
+  call_out(tab, "RLHB")
+  expect ribbon(tab) == ["right", "left C", "hop", "back B", "next A"]
+  expect tab.texts(css(".ribbon .tile small")) == ["4", "3", "2", "1"]
+  expect roster(tab) == ["in time: Your next call", "1 behind: Hop back", "3 behind: Turn left"]
+  expect ["ada", "ben", "col"].map(name => thought(tab, name)) == ["none", "back", "left"]
+  expect tab.texts(css(".name-tag")) == ["B −1", "C −3", "A"]
+}
+
+test "a clash moves Old Col up the ribbon" {
+  tab = open_tab("/")
+  call_out(tab, "HL")
+  expect ribbon(tab) == ["hop", "left B", "next AC"]
+  expect roster(tab)[2] == "in time: Your next call"
+}
+
+test "only a dancer who faces the right way on their mark is counted" {
+  tab = open_tab("/")
+  call_out(tab, "HHH")
+  expect dancers(tab) == "3,3> 2,2v 1,2v" and tab.is_visible("0 of 3 in formation")
+  call_out(tab, "L")
+  expect tab.is_visible("2 of 3 in formation")
+  expect tab.is_visible(role(:img, "Ben is in formation"))
+    and not tab.is_visible(role(:img, "Ada is in formation"))
+  expect tab.texts(css(".roster .sr-only"))[0]
+    == "Stands at column 4, row 4, facing north. The mark is at column 4, row 4, facing south."
 }

@@ -35,3 +35,32 @@ pub fn dancers(tab: BrowserTab) -> Text { drawn_poses(tab, ".performer", ".facin
 pub fn marks(tab: BrowserTab) -> Text { drawn_poses(tab, ".mark", "path") }
 
 pub fn tally(tab: BrowserTab) -> Text { tab.texts(css(".tally > *")).join(", ") }
+
+pub fn roster(tab: BrowserTab) -> List<Text> {
+  (lags, cues) = (tab.texts(css(".roster .lag")), tab.texts(css(".roster .cue")))
+  List.filled_by(lags.size, i => "{lags[i]}: {cues[i]}")
+}
+
+// Returns the ribbon from left to right, with the initials of those who stand under each tile.
+pub fn ribbon(tab: BrowserTab) -> List<Text> {
+  List
+    .filled_by(tab.count(css(".ribbon li")), lag => {
+      column = ".ribbon li[data-lag='{lag}']"
+      tile = if tab.count(css("{column} [data-call]")) == 0 {
+        tab.texts(css("{column} .tile"))[0]
+      } else {
+        tab.attribute(css("{column} [data-call]"), "data-call") else ""
+      }
+
+      initials = tab.texts(css("{column} .token")).join("")
+      if initials.is_empty() { tile } else { "{tile} {initials}" }
+    })
+    .reversed()
+}
+
+pub fn thought(tab: BrowserTab, name: Str) -> Text {
+  bubble = ".performer[data-who={name}] .thought"
+  if tab.count(css(bubble)) == 0 { return "none" }
+  if tab.count(css("{bubble} .waiting")) == 1 { return "wait" }
+  tab.attribute(css("{bubble} [data-call]"), "data-call") else ""
+}

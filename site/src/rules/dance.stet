@@ -37,9 +37,9 @@ pub fn Dance.is_finished(self) -> Bool {
 pub type Cue = waits | repeats(call: Call) | follows_caller
 
 // This is what the page displays for a lag. `call` claims that the dancer then does just that.
-pub fn Dance.cue(self, dancer: Dancer) -> Cue {
-  if dancer.lag == 0 { return :follows_caller }
-  :repeats(calls.call_at(@history, dancer.lag - 1) else return :waits)
+pub fn Dance.cue(self, lag: Int) -> Cue {
+  if lag == 0 { return :follows_caller }
+  :repeats(calls.call_at(@history, lag - 1) else return :waits)
 }
 
 // Plays one beat, unless the dance is over.
@@ -54,7 +54,7 @@ pub fn Dance.call(edit self, call: Call) {
 
   claim if not old @is_finished() {
     every i, step in @beats[@beats.size - 1] {
-      match (old self).cue((old @dancers)[i]) {
+      match (old self).cue((old @dancers)[i].lag) {
         :waits => step.call is none
         :repeats(earlier) => step.call == earlier
         :follows_caller => step.call == call
@@ -76,3 +76,13 @@ pub fn Dance.preview(self, call: Call) -> List<Step> {
 
 // Returns the dance as it stood after that many beats.
 pub fn Dance.rewound_to(self, beats: Int) -> Dance { replay(@figure, @history[..beats]) }
+
+// Returns how many dancers are on their marks, and facing the right way.
+pub fn Dance.placed_count(self) -> Int {
+  var count = 0
+  for i, dancer in @dancers {
+    if dancer.pose == @figure.marks[i] { count += 1 }
+  }
+
+  count
+}

@@ -29,7 +29,7 @@ test "a call echoes down the side" {
 
 test "a cue says what each dancer will do next" {
   dance = replay(line_up, [:hop, :left])
-  expect dance.dancers.map(it => dance.cue(it)) == [Cue.follows_caller, :repeats(:left), :waits]
+  expect dance.dancers.map(it => dance.cue(it.lag)) == [Cue.follows_caller, :repeats(:left), :waits]
 }
 
 test "the dance ends on the beat that everyone is in formation, and takes no more calls" {

@@ -38,6 +38,10 @@ view Row(dance: Dance, row: Int) {
     </g>
   }
   for i, dancer in dance.dancers if dancer.pose.spot.y == row key i {
-    <Performer member={cast.member(i)} dancer={dancer}/>
+    <Performer
+      member={cast.member(i)}
+      dancer={dancer}
+      cue={if dance.is_finished() { none } else { dance.cue(dancer.lag) }}
+    />
   }
 }

@@ -1,0 +1,44 @@
+.ribbon { display: flex; align-items: center; gap: 1rem; padding-inline: 1rem 0.6rem; }
+
+.caption { flex: none; width: 10.5rem; color: var(--muted-foreground); font-size: 0.8rem; line-height: 1.35; }
+.caption strong { display: block; color: var(--foreground); font: 700 1.1rem/1.5 var(--font-heading); }
+
+/* The latest call is on the right, and the older ones scroll away to the left. */
+ol {
+  display: flex;
+  flex: 1;
+  flex-direction: row-reverse;
+  margin: 0;
+  padding: 0.65rem 0 0.4rem;
+  overflow-x: auto;
+  list-style: none;
+  outline-offset: -2px;
+  scrollbar-width: thin;
+}
+
+li { display: grid; flex: none; grid-template-rows: 2.5rem 1.75rem 1rem; justify-items: center; width: 3.6rem; margin: 0; }
+li > small { color: var(--muted-foreground); font-size: 0.7rem; line-height: 1.3; white-space: nowrap; }
+
+.tile {
+  --icon-size: 1.5rem;
+  position: relative;
+  display: grid;
+  place-items: center;
+  width: 3.2rem;
+  border: 1.5px dashed var(--rule);
+  border-radius: 0.55rem;
+  color: var(--muted-foreground);
+  font-size: 0.75rem;
+}
+
+.tile.next { border-color: var(--primary-text); color: var(--primary-text); font-weight: 700; }
+.tile.called { border: 0; background: var(--bottle-green); color: #fffdf6; }
+.tile small { position: absolute; top: 0.1rem; left: 0.25rem; color: inherit; font-size: 0.6rem; }
+
+/* Up to six can share a lag, so their tokens overlap when they must. */
+.tokens { display: grid; grid-auto-columns: minmax(0, 1.5rem); grid-auto-flow: column; place-items: end center; max-width: 3rem; }
+
+@media (max-width: 56rem) {
+  .ribbon { padding-inline: 0.4rem; }
+  .caption { display: none; }
+}

@@ -1,0 +1,24 @@
+// What the page says about a dance.
+import ./dance { Cue }
+import ./green { Pose }
+
+pub fn lag(count: Int) -> Text {
+  if count == 0 { "in time" } else { "{count} behind" }
+}
+
+pub fn cue(next: Cue) -> Text {
+  match next {
+    :waits => "Waits"
+    :repeats(call) => call.label
+    :follows_caller => "Your next call"
+  }
+}
+
+// This stands in for the picture, for someone who can't see it.
+pub fn whereabouts(at: Pose, mark: Pose) -> Text {
+  "Stands at {pose(at)}. The mark is at {pose(mark)}."
+}
+
+fn pose(at: Pose) -> Text {
+  "column {at.spot.x + 1}, row {at.spot.y + 1}, facing {at.facing.name}"
+}
