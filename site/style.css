@@ -1,4 +1,5 @@
 @import "stet/look";
+@import "./motion.css";
 
 @palette { color: #2f613d; gray: warm }
 
@@ -68,6 +69,8 @@ main {
 .tally span { color: var(--muted-foreground); font-size: 0.85rem; }
 
 .desk { display: flex; flex-direction: column; grid-area: desk; gap: 0.8rem; min-width: 0; }
+
+.commentary { min-height: 2.7em; font: italic 1rem/1.35 var(--font-heading); }
 
 .panel { padding: 0.6rem 0.9rem; border: 1px solid var(--rule); border-radius: 1rem; background: var(--panel); }
 .panel > header { display: flex; align-items: baseline; justify-content: space-between; margin-bottom: 0.35rem; }

@@ -2,6 +2,7 @@ import ./game
 import ./panels/call_pad { CallPad }
 import ./panels/ribbon { Ribbon }
 import ./panels/roster { Roster }
+import ./rules/commentary
 import ./rules/programme
 import ./stage/stage { Stage }
 
@@ -10,8 +11,14 @@ view Page() {
     <header class="masthead"><h1>"Dancers a Beat Behind"</h1></header>
     <main>
       <Heading/>
-      <div class="scene"><Stage dance={game.current}/><Ribbon dance={game.current}/></div>
-      <div class="desk"><CallPad/><Roster dance={game.current}/></div>
+      <div class="scene">
+        <Stage dance={game.current} is_moving={true}/><Ribbon dance={game.current}/>
+      </div>
+      <div class="desk">
+        <CallPad/>
+        <p class="commentary" role="status">{commentary.of(game.current)}</p>
+        <Roster dance={game.current}/>
+      </div>
     </main>
   </div>
 }

@@ -1,5 +1,5 @@
 import test_tabs { css, open_tab, role }
-import ./reading { call_out, dancers, marks, ribbon, roster, tally, thought }
+import ./reading { call_out, commentary, dancers, marks, ribbon, roster, tally, thought }
 
 with test_tabs
 
@@ -60,4 +60,20 @@ test "only a dancer who faces the right way on their mark is counted" {
     and not tab.is_visible(role(:img, "Ada is in formation"))
   expect tab.texts(css(".roster .sr-only"))[0]
     == "Stands at column 4, row 4, facing north. The mark is at column 4, row 4, facing south."
+}
+
+test "a clash is pointed out once for the pair" {
+  tab = open_tab("/")
+  call_out(tab, "HL")
+  expect commentary(tab) == "Ada and Old Col clash sticks, and are in time."
+  expect tab.texts(css(".burst")) == ["Clack!"]
+}
+
+test "a bump is pointed out, and moves the dancer down the ribbon" {
+  tab = open_tab("/")
+  call_out(tab, "LHRH")
+  expect commentary(tab) == "Ada bumps, and loses a count."
+  expect tab.texts(css(".burst")) == ["Oof!"]
+  expect dancers(tab) == "0,2> 3,0v 1,2>"
+  expect ribbon(tab) == ["left", "hop C", "right", "hop AB", "next"]
 }

@@ -64,3 +64,5 @@ pub fn thought(tab: BrowserTab, name: Str) -> Text {
   if tab.count(css("{bubble} .waiting")) == 1 { return "wait" }
   tab.attribute(css("{bubble} [data-call]"), "data-call") else ""
 }
+
+pub fn commentary(tab: BrowserTab) -> Text { tab.texts(css(".commentary")).join(" ") }

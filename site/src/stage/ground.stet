@@ -33,7 +33,8 @@ pub view Lawn(green: Green) {
   }
 }
 
-pub view Mark(member: Member, pose: Pose) {
+// The initial moves to one side when someone else is standing on the mark.
+pub view Mark(member: Member, pose: Pose, is_covered: Bool) {
   <g class="mark" data-who={member.name} transform={layout.place(pose.spot)}>
     <path
       d={pointer}
@@ -45,7 +46,14 @@ pub view Mark(member: Member, pose: Pose) {
       stroke-dasharray="7 5"
       stroke-linejoin="round"
     />
-    <text y="9" text-anchor="middle" font-size="26" font-weight="700" fill={member.color}>
+    <text
+      transform={if is_covered { "translate(-39 17) scale(0.6)" }}
+      y="9"
+      text-anchor="middle"
+      font-size="26"
+      font-weight="700"
+      fill={member.color}
+    >
       {member.initial}
     </text>
   </g>

@@ -1,27 +1,44 @@
 // A dancer on the green.
 import ../panels/call_icon { Arrow }
-import ../rules/beat { Dancer }
+import ../rules/beat { Dancer, Step }
 import ../rules/cast { Member }
 import ../rules/dance { Cue }
+import ../rules/motion { Motion }
 import ./costume { Costume }
 import ./ground
 import ./layout
 
-pub view Performer(member: Member, dancer: Dancer, cue: Cue?) {
+// The dancer is always drawn where they are now. If there's a `step`, the style sheet plays the
+// way that they got there, so an animation that's cut short can't leave them in the wrong place.
+pub view Performer(member: Member, dancer: Dancer, step: Step?, cue: Cue?) {
+  from = step?.before.pose.spot else dancer.pose.spot
+  to = step.map(it => motion.target(it)) else from
+
   <g
-    class="performer"
+    class="performer {(step.map(it => motion.of(it)) else Motion.waits).name}"
+    class.clashes={step?.is_clash == true}
     data-who={member.name}
     transform={layout.place(dancer.pose.spot)}
     style.color={member.color}
+    style.--dx="{layout.x(to) - layout.x(from)}px"
+    style.--dy="{layout.y(to) - layout.y(from)}px"
   >
-    <path
-      class="facing"
-      d={ground.pointer}
-      transform="{ground.slant} rotate({layout.degrees(dancer.pose.facing)}) scale(0.88)"
-    />
-    <g transform="translate(0 10)"><Costume member={member} facing={dancer.pose.facing}/></g>
-    <NameTag member={member} lag={dancer.lag}/>
-    if cue is some(next) { <Thought cue={next}/> }
+    <g class="travel">
+      <g transform={ground.slant}>
+        <g class="spin">
+          <path
+            class="facing"
+            d={ground.pointer}
+            transform="rotate({layout.degrees(dancer.pose.facing)}) scale(0.88)"
+          />
+        </g>
+      </g>
+      <g transform="translate(0 10)">
+        <g class="leap"><Costume member={member} facing={dancer.pose.facing}/></g>
+      </g>
+      <NameTag member={member} lag={dancer.lag}/>
+      if cue is some(next) { <Thought cue={next}/> }
+    </g>
   </g>
 }
 

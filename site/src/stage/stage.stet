@@ -1,37 +1,58 @@
 // The picture of a dance at one beat.
+import ../rules/beat { Step }
 import ../rules/cast
 import ../rules/dance { Dance }
+import ./bursts { Bursts }
 import ./ground
 import ./layout { spot_depth, spot_width }
+import ./musician { Musician }
 import ./performer { Performer }
 import ./props
-import ./musician { Musician }
 import ./village { Daisies, Village }
 
 const margin = 26
 const headroom = 150
 
-pub view Stage(dance: Dance) {
+// `is_moving` says that the latest beat has just been played, and wasn't reached by going back.
+pub view Stage(dance: Dance, is_moving: Bool) {
   green = dance.figure.green
   (width, depth) = (green.width * spot_width, green.height * spot_depth)
+  steps: List<Step> = if is_moving { dance.beats.last() else [] } else { [] }
 
   <svg
     class="stage"
+    class.finished={dance.is_finished()}
     viewBox="{-margin} {-headroom} {width + 2 * margin} {depth + headroom + margin}"
     role="img"
     aria-label="The village green, {green.width} spots wide and {green.height} deep"
   >
     <g transform="translate({width / 2} 0)"><Village/><Daisies/></g>
-    <g transform="translate({width - spot_width} -18) scale(0.9)"><Musician/></g>
     <ground.Lawn green={green}/>
-    for i, mark in dance.figure.marks key i { <ground.Mark member={cast.member(i)} pose={mark}/> }
+    <Marks dance={dance}/>
 
-    // The rows are drawn from the back, so that whoever is nearer stands in front.
-    for row in 0..green.height { <Row dance={dance} row={row}/> }
+    // A new key for each beat starts the animations afresh.
+    <g key={dance.history.size} class.moving={is_moving}>
+      <g transform="translate({width - spot_width} -18) scale(0.9)"><Musician/></g>
+
+      // The rows are drawn from the back, so that whoever is nearer stands in front.
+      for row in 0..green.height { <Row dance={dance} steps={steps} row={row}/> }
+      <Bursts steps={steps}/>
+    </g>
   </svg>
 }
 
-view Row(dance: Dance, row: Int) {
+view Marks(dance: Dance) {
+  for i, mark in dance.figure.marks key i {
+    occupant = dance.dancers.find_where(dancer => dancer.pose.spot == mark.spot)
+    <ground.Mark
+      member={cast.member(i)}
+      pose={mark}
+      is_covered={occupant is not none and occupant != i}
+    />
+  }
+}
+
+view Row(dance: Dance, steps: [Step], row: Int) {
   for obstacle in dance.figure.green.obstacles if obstacle.spot.y == row key obstacle.spot.x {
     <g class="obstacle" transform={layout.place(obstacle.spot)}>
       <props.Picture prop={obstacle.prop}/>
@@ -41,6 +62,7 @@ view Row(dance: Dance, row: Int) {
     <Performer
       member={cast.member(i)}
       dancer={dancer}
+      step={steps.get(i)}
       cue={if dance.is_finished() { none } else { dance.cue(dancer.lag) }}
     />
   }
