@@ -15,9 +15,11 @@
   .clashes .stick-arm { animation: strike 0.3s 0.2s ease-in; }
   .moving .bellows { animation: squeeze 0.5s ease-in-out; }
   .burst { animation: flash 1.3s 0.2s both; }
+  .moving .preview { animation: appear 0.2s 0.45s both; }
   .tile.called { animation: shuffle-along 0.25s ease-out; }
 }
 
+@keyframes appear { from { opacity: 0; } }
 @keyframes arrive { from { translate: calc(-1 * var(--dx)) calc(-1 * var(--dy)); } }
 @keyframes rebound { 45% { translate: calc(0.6 * var(--dx)) calc(0.6 * var(--dy)); } }
 @keyframes leap { 45% { translate: 0 -20px; } 88% { translate: 0 0; scale: 1.05 0.93; } }

@@ -1,4 +1,5 @@
 import ./game
+import ./keys
 import ./panels/call_pad { CallPad }
 import ./panels/ribbon { Ribbon }
 import ./panels/roster { Roster }
@@ -7,12 +8,13 @@ import ./rules/programme
 import ./stage/stage { Stage }
 
 view Page() {
-  <div class="page">
+  <div class="page" on.keydown={keys.press(event)}>
     <header class="masthead"><h1>"Dancers a Beat Behind"</h1></header>
     <main>
       <Heading/>
       <div class="scene">
-        <Stage dance={game.current} is_moving={true}/><Ribbon dance={game.current}/>
+        <Stage dance={game.current} is_moving={game.is_moving} considered={game.considered}/>
+        <Ribbon dance={game.current}/>
       </div>
       <div class="desk">
         <CallPad/>

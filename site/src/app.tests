@@ -77,3 +77,44 @@ test "a bump is pointed out, and moves the dancer down the ribbon" {
   expect dancers(tab) == "0,2> 3,0v 1,2>"
   expect ribbon(tab) == ["left", "hop C", "right", "hop AB", "next"]
 }
+
+test "Undo takes back a call, and the lag that it cost" {
+  tab = open_tab("/")
+  expect tab.is_disabled("Undo") and tab.is_disabled("Start again")
+  call_out(tab, "LHRH")
+  tab.click("Undo")
+  expect ribbon(tab) == ["left C", "hop", "right B", "next A"]
+  expect tally(tab) == "3 calls, par 4" and tab.count(css(".burst")) == 0
+}
+
+test "starting again by mistake can be undone" {
+  tab = open_tab("/")
+  call_out(tab, "HH")
+  tab.click("Start again")
+  tab.press("r")
+  expect dancers(tab) == "0,3> 2,0v 1,2v"
+  tab.click("Undo")
+  expect dancers(tab) == "2,3> 2,1v 1,2v"
+}
+
+test "the keyboard calls, undoes and redoes" {
+  tab = open_tab("/")
+  for key in ["right", "left", "up", "down"] { tab.press(key) }
+  expect ribbon(tab) == ["right", "left C", "hop", "back B", "next A"]
+  for key in ["z", "z", "y"] { tab.press(key) }
+  expect ribbon(tab) == ["right C", "left", "hop B", "next A"]
+}
+
+test "resting on a call previews it for everyone, and makes no call" {
+  tab = open_tab("/")
+  call_out(tab, "LHR")
+  tab.hover("Hop")
+  expect ["bumps", "turns_right", "turns_left"].all(
+    kind => tab.count(css(".preview[data-motion={kind}]")) == 1
+  )
+  expect tab.attribute(css(".preview[data-motion=bumps]"), "transform")
+    == "translate(50 210) scale(1 0.8) rotate(90)"
+  expect tally(tab) == "3 calls, par 4"
+  tab.hover("Undo")
+  expect tab.count(css(".preview")) == 0
+}

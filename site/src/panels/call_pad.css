@@ -1,6 +1,6 @@
 .pad {
   display: grid;
-  grid-template: "undo hop hint" "left back right" / 1fr 1fr 1fr;
+  grid-template: "undo hop again" "left back right" / 1fr 1fr 1fr;
   gap: 0.6rem 0.5rem;
 }
 
@@ -28,3 +28,7 @@ button {
 .call-back { grid-area: back; }
 .call-left { grid-area: left; }
 .call-right { grid-area: right; }
+.undo { grid-area: undo; }
+.again { grid-area: again; }
+
+.undo, .again { flex-direction: row; align-self: center; gap: 0.35rem; height: 2.75rem; background: var(--panel); }

@@ -46,7 +46,7 @@ view NameTag(member: Member, lag: Int) {
   label = if lag == 0 { "{member.initial}" } else { "{member.initial} −{lag}" }
   width = 10 + 6 * label.char_count()
 
-  <g class="name-tag" transform="translate(32 21)">
+  <g class="name-tag" transform="translate(33 -53)">
     <rect x={-width / 2} y="-8" width={width} height="16" rx="8"/>
     <text y="4">{label}</text>
   </g>

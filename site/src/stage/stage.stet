@@ -1,5 +1,6 @@
 // The picture of a dance at one beat.
 import ../rules/beat { Step }
+import ../rules/calls { Call }
 import ../rules/cast
 import ../rules/dance { Dance }
 import ./bursts { Bursts }
@@ -7,6 +8,7 @@ import ./ground
 import ./layout { spot_depth, spot_width }
 import ./musician { Musician }
 import ./performer { Performer }
+import ./preview { Preview }
 import ./props
 import ./village { Daisies, Village }
 
@@ -14,7 +16,7 @@ const margin = 26
 const headroom = 150
 
 // `is_moving` says that the latest beat has just been played, and wasn't reached by going back.
-pub view Stage(dance: Dance, is_moving: Bool) {
+pub view Stage(dance: Dance, is_moving: Bool, considered: Call?) {
   green = dance.figure.green
   (width, depth) = (green.width * spot_width, green.height * spot_depth)
   steps: List<Step> = if is_moving { dance.beats.last() else [] } else { [] }
@@ -36,6 +38,9 @@ pub view Stage(dance: Dance, is_moving: Bool) {
 
       // The rows are drawn from the back, so that whoever is nearer stands in front.
       for row in 0..green.height { <Row dance={dance} steps={steps} row={row}/> }
+      if considered is some(call) and not dance.is_finished() {
+        <Preview steps={dance.preview(call)}/>
+      }
       <Bursts steps={steps}/>
     </g>
   </svg>
