@@ -16,6 +16,7 @@
   .moving .bellows { animation: squeeze 0.5s ease-in-out; }
   .burst { animation: flash 1.3s 0.2s both; }
   .moving .preview { animation: appear 0.2s 0.45s both; }
+  .petal { animation: fall 1.7s ease-in; }
   .tile.called { animation: shuffle-along 0.25s ease-out; }
 }
 
@@ -37,4 +38,9 @@
   12% { scale: 1.25; }
   20%, 80% { scale: 1.05; opacity: 1; }
   to { opacity: 0; }
+}
+
+@keyframes fall {
+  10%, 80% { opacity: 1; }
+  to { translate: 40px 430px; rotate: 520deg; }
 }

@@ -77,6 +77,7 @@ main {
 .panel > header h3 { margin: 0; font-size: 1.1rem; }
 .panel > header p { color: var(--muted-foreground); font-size: 0.85rem; }
 
+.rosette { flex: none; width: var(--rosette-size, 1.6rem); }
 .call-icon { flex: none; width: var(--icon-size, 1.15em); height: var(--icon-size, 1.15em); }
 
 /* A narrow screen has one column, with the buttons right under the green. */

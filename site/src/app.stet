@@ -5,6 +5,9 @@ import ./panels/ribbon { Ribbon }
 import ./panels/roster { Roster }
 import ./rules/commentary
 import ./rules/programme
+import ./show
+import ./panels/player { Player }
+import ./panels/result { Result }
 import ./stage/stage { Stage }
 
 view Page() {
@@ -12,16 +15,31 @@ view Page() {
     <header class="masthead"><h1>"Dancers a Beat Behind"</h1></header>
     <main>
       <Heading/>
-      <div class="scene">
-        <Stage dance={game.current} is_moving={game.is_moving} considered={game.considered}/>
-        <Ribbon dance={game.current}/>
-      </div>
-      <div class="desk">
-        <CallPad/>
-        <p class="commentary" role="status">{commentary.of(game.current)}</p>
-        <Roster dance={game.current}/>
-      </div>
+      <Scene/>
+      <Desk/>
     </main>
+  </div>
+}
+
+view Scene() {
+  <div class="scene">
+    <Stage
+      dance={show.shown}
+      is_moving={show.is_moving}
+      considered={game.considered}
+      has_trails={game.current.is_finished()}
+    />
+    <Ribbon dance={show.shown}/>
+  </div>
+}
+
+view Desk() {
+  live is_finished = game.current.is_finished()
+
+  <div class="desk">
+    if @is_finished { <Result/> } else { <CallPad/> }
+    <p class="commentary" role="status">{commentary.of(show.shown)}</p>
+    if @is_finished { <Player/> } else { <Roster dance={game.current}/> }
   </div>
 }
 

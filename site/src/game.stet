@@ -3,6 +3,10 @@ import extra/undo
 import ./rules/calls { Call }
 import ./rules/dance
 import ./rules/programme { Piece }
+import ./show
+
+// The player gets this long to enjoy the formation, before the dance is shown from the top.
+const applause = 1800ms
 
 pub var piece: Piece = programme.pieces[0]
 
@@ -24,19 +28,29 @@ pub fn call(step: Call) {
   if @current.is_finished() { return }
   @changes.change(edit @history, it => it.push(step))
   @is_moving = true
+  if @current.is_finished() {
+    // The buttons go away, so the pointer will never be heard to leave them.
+    @considered = none
+    show.play(applause)
+  }
 }
 
 pub fn consider(step: Call?) { @considered = step }
 
 pub fn take_back() {
-  if @changes.undo(edit @history) { @is_moving = false }
+  if @changes.undo(edit @history) { settle() }
 }
 
 pub fn redo() {
-  if @changes.redo(edit @history) { @is_moving = false }
+  if @changes.redo(edit @history) { settle() }
 }
 
 pub fn start_again() {
   @changes.change(edit @history, it => it.clear())
+  settle()
+}
+
+fn settle() {
   @is_moving = false
+  show.close()
 }

@@ -5,8 +5,9 @@ import ./dance { Dance }
 import ./motion { Motion }
 
 pub fn of(dance: Dance) -> Text {
+  if dance.is_finished() { return "That’s the closing formation. Handkerchiefs up!" }
   steps =
-    dance.beats.last() else return "Get every dancer onto their mark, facing the way it points."
+    dance.beats.last() else return "Everyone must end on their own mark, facing the way it points."
   news = [
     tell(steps, step => step.is_clash, "", "clash sticks, and are in time"),
     tell(steps, step => motion.is_stuck(step, steps), "", stuck),

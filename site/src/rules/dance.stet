@@ -2,6 +2,7 @@
 import ./beat { Dancer, Step }
 import ./calls { Call }
 import ./figure { Figure }
+import ./green { Spot }
 
 // Other files can only change a Dance by calling a step, so no page can show an impossible one.
 pub type Dance {
@@ -85,4 +86,9 @@ pub fn Dance.placed_count(self) -> Int {
   }
 
   count
+}
+
+// Returns where a dancer stood at the start, and after each beat.
+pub fn Dance.route(self, index: Int) -> List<Spot> {
+  [@figure.start[index].pose.spot] + @beats.map(steps => steps[index].after.pose.spot)
 }

@@ -1,4 +1,4 @@
-// The flashes that point out a bump or a clash of sticks.
+// The flashes that point out a bump or a clash of sticks, and the petals at the end.
 import ../rules/beat { Step }
 import ../rules/green { Spot }
 import ../rules/motion
@@ -29,4 +29,21 @@ view Burst(word: Str, fill: Literal, from: Spot, toward: Spot) {
       <text y="5" text-anchor="middle" font-size="11" font-weight="700" fill="#2d2620">{word}</text>
     </g>
   </g>
+}
+
+const petal_colors: List<Literal> = ["#ffffff", "#ff8fa3", "#ffd95a", "#e2483d", "#8ec5ff"]
+
+pub view Petals(middle: Int) {
+  for i in 0..60 {
+    <g transform="translate({middle - 380 + i * 277 % 760} {-170 + i * 89 % 200})">
+      <ellipse
+        class="petal"
+        rx="6"
+        ry="3.2"
+        opacity="0"
+        fill={petal_colors[i % petal_colors.size]}
+        style.animation-delay="{200 + i * 37 % 500}ms"
+      />
+    </g>
+  }
 }

@@ -1,6 +1,6 @@
 // What lies flat on the green: its spots, the formation's marks, and the pointers underfoot.
 import ../rules/cast { Member }
-import ../rules/green { Green, Pose }
+import ../rules/green { Green, Pose, Spot }
 import ./layout { spot_depth, spot_width }
 
 // A round with a point at the top, which is turned to show a facing.
@@ -57,4 +57,23 @@ pub view Mark(member: Member, pose: Pose, is_covered: Bool) {
       {member.initial}
     </text>
   </g>
+}
+
+// The way that a dancer has come. Each trail is a little to one side, so that none hides another.
+pub view Trail(index: Int, spots: [Spot]) {
+  member = cast.member(index)
+  offset = 5 * index - 10
+
+  <polyline
+    class="trail"
+    data-who={member.name}
+    points={spots.map(spot => "{layout.x(spot)},{layout.y(spot)}").join(" ")}
+    transform="translate({offset} {offset})"
+    fill="none"
+    stroke={member.color}
+    stroke-width="4.5"
+    stroke-opacity="0.75"
+    stroke-dasharray="0.1 9"
+    stroke-linecap="round"
+  />
 }

@@ -3,7 +3,7 @@ import ../rules/beat { Step }
 import ../rules/calls { Call }
 import ../rules/cast
 import ../rules/dance { Dance }
-import ./bursts { Bursts }
+import ./bursts { Bursts, Petals }
 import ./ground
 import ./layout { spot_depth, spot_width }
 import ./musician { Musician }
@@ -16,7 +16,7 @@ const margin = 26
 const headroom = 150
 
 // `is_moving` says that the latest beat has just been played, and wasn't reached by going back.
-pub view Stage(dance: Dance, is_moving: Bool, considered: Call?) {
+pub view Stage(dance: Dance, is_moving: Bool, considered: Call?, has_trails: Bool) {
   green = dance.figure.green
   (width, depth) = (green.width * spot_width, green.height * spot_depth)
   steps: List<Step> = if is_moving { dance.beats.last() else [] } else { [] }
@@ -31,6 +31,9 @@ pub view Stage(dance: Dance, is_moving: Bool, considered: Call?) {
     <g transform="translate({width / 2} 0)"><Village/><Daisies/></g>
     <ground.Lawn green={green}/>
     <Marks dance={dance}/>
+    if has_trails {
+      for i in 0..dance.dancers.size { <ground.Trail index={i} spots={dance.route(i)}/> }
+    }
 
     // A new key for each beat starts the animations afresh.
     <g key={dance.history.size} class.moving={is_moving}>
@@ -42,6 +45,7 @@ pub view Stage(dance: Dance, is_moving: Bool, considered: Call?) {
         <Preview steps={dance.preview(call)}/>
       }
       <Bursts steps={steps}/>
+      if is_moving and dance.is_finished() { <Petals middle={width / 2}/> }
     </g>
   </svg>
 }

@@ -1,0 +1,33 @@
+// The controls for watching a finished dance.
+import icons { Icon }
+import ../game
+import ../show
+
+pub view Player() {
+  live beat = show.shown.history.size
+  live length = game.current.history.size
+
+  <section class="player panel">
+    <header>
+      <h3>"The whole dance"</h3>
+      <p class="position">"Beat {@beat} of {@length}"</p>
+    </header>
+    <div class="transport">
+      <button on.click={show.toggle()}>
+        if show.is_playing {
+          <Icon name={icons.pause}/>"Pause"
+        } else {
+          <Icon name={icons.play}/>"Watch"
+        }
+      </button>
+      <input
+        type="range"
+        aria-label="Beat"
+        min="0"
+        max={@length}
+        value={@beat}
+        on.input={show.seek(value)}
+      />
+    </div>
+  </section>
+}

@@ -1,0 +1,27 @@
+// How well the dance went, and what to do next.
+import ../game
+import ../rules/award
+import ./rosette { Rosette }
+
+pub view Result() {
+  count = game.current.history.size
+
+  <section class="result panel">
+    <div class="verdict">
+      <Rosette award={award.earned(count, game.piece.par)}/>
+      <div>
+        <h3>"Danced in {count} calls"</h3>
+        <p>
+          if count == game.piece.par {
+            "Perfect. It can’t be done in fewer."
+          } else {
+            "That’s {count - game.piece.par} over par. Gold is for {game.piece.par}."
+          }
+        </p>
+      </div>
+    </div>
+    <div class="choices">
+      <button on.click={game.start_again()}>"Start again"</button>
+    </div>
+  </section>
+}
