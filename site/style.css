@@ -77,6 +77,11 @@ main {
 .panel > header h3 { margin: 0; font-size: 1.1rem; }
 .panel > header p { color: var(--muted-foreground); font-size: 0.85rem; }
 
+dialog { background: var(--paper); }
+.dialog-top { display: flex; align-items: center; gap: 0.75rem; margin-bottom: 0.75rem; }
+.dialog-top h2 { margin: 0; font-size: 1.4rem; }
+.dialog-top button { margin-left: auto; }
+
 .rosette { flex: none; width: var(--rosette-size, 1.6rem); }
 .call-icon { flex: none; width: var(--icon-size, 1.15em); height: var(--icon-size, 1.15em); }
 

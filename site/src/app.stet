@@ -1,3 +1,4 @@
+import icons { Icon }
 import ./game
 import ./keys
 import ./panels/call_pad { CallPad }
@@ -5,20 +6,33 @@ import ./panels/ribbon { Ribbon }
 import ./panels/roster { Roster }
 import ./rules/commentary
 import ./rules/programme
+import ./panels/programme_dialog { ProgrammeDialog }
 import ./show
 import ./panels/player { Player }
 import ./panels/result { Result }
 import ./stage/stage { Stage }
 
+var is_browsing = false
+
 view Page() {
   <div class="page" on.keydown={keys.press(event)}>
-    <header class="masthead"><h1>"Dancers a Beat Behind"</h1></header>
+    <Masthead/>
     <main>
       <Heading/>
       <Scene/>
       <Desk/>
     </main>
+    if @is_browsing { <ProgrammeDialog on.close={@is_browsing = false}/> }
   </div>
+}
+
+view Masthead() {
+  <header class="masthead">
+    <h1>"Dancers a Beat Behind"</h1>
+    <button class="ghost" aria-label="Dances" on.click={@is_browsing = true}>
+      <Icon name={icons.layout_grid}/><span class="wide-only">"Dances"</span>
+    </button>
+  </header>
 }
 
 view Scene() {
@@ -37,7 +51,7 @@ view Desk() {
   live is_finished = game.current.is_finished()
 
   <div class="desk">
-    if @is_finished { <Result/> } else { <CallPad/> }
+    if @is_finished { <Result on.browse={@is_browsing = true}/> } else { <CallPad/> }
     <p class="commentary" role="status">{commentary.of(show.shown)}</p>
     if @is_finished { <Player/> } else { <Roster dance={game.current}/> }
   </div>

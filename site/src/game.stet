@@ -3,12 +3,13 @@ import extra/undo
 import ./rules/calls { Call }
 import ./rules/dance
 import ./rules/programme { Piece }
+import ./saved
 import ./show
 
 // The player gets this long to enjoy the formation, before the dance is shown from the top.
 const applause = 1800ms
 
-pub var piece: Piece = programme.pieces[0]
+pub var piece: Piece = saved.latest_piece()
 
 // The calls are all that's stored. Every position and lag is worked out from them.
 var history: List<Call> = []
@@ -31,6 +32,7 @@ pub fn call(step: Call) {
   if @current.is_finished() {
     // The buttons go away, so the pointer will never be heard to leave them.
     @considered = none
+    saved.record(@piece, @current)
     show.play(applause)
   }
 }
@@ -47,6 +49,25 @@ pub fn redo() {
 
 pub fn start_again() {
   @changes.change(edit @history, it => it.clear())
+  settle()
+}
+
+// Choosing the piece that's already under way leaves its calls alone.
+pub fn open(chosen: Piece) {
+  if chosen.id != @piece.id or @current.is_finished() { load(chosen, []) }
+  saved.note_visit(chosen)
+}
+
+// Performs a dance that was finished earlier.
+pub fn watch(chosen: Piece, calls: [Call]) {
+  load(chosen, calls)
+  show.play(0s)
+}
+
+fn load(chosen: Piece, calls: [Call]) {
+  @piece = chosen
+  @history = calls
+  @changes.clear()
   settle()
 }
 

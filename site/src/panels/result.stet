@@ -3,7 +3,7 @@ import ../game
 import ../rules/award
 import ./rosette { Rosette }
 
-pub view Result() {
+pub view Result(on.browse) {
   count = game.current.history.size
 
   <section class="result panel">
@@ -21,6 +21,11 @@ pub view Result() {
       </div>
     </div>
     <div class="choices">
+      if game.piece.next() is some(next) {
+        <button class="primary" on.click={game.open(next)}>"Next dance"</button>
+      } else {
+        <button class="primary" on.click={on.browse()}>"Your rosettes"</button>
+      }
       <button on.click={game.start_again()}>"Start again"</button>
     </div>
   </section>

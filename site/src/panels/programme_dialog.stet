@@ -1,0 +1,81 @@
+// The list of dances, with the best that the player has done in each.
+import icons { Icon }
+import widgets/dialog
+import ../game
+import ../rules/award
+import ../rules/cast
+import ../rules/figure { Figure }
+import ../rules/programme { Piece }
+import ../saved
+import ../stage/ground
+import ../stage/layout
+import ./rosette { Rosette }
+
+pub view ProgrammeDialog(on.close) {
+  live danced = programme.pieces.count(piece => saved.best_dance(piece) is not none)
+
+  <dialog.Dialog class="programme" aria-label="The programme" on.close={on.close()}>
+    <div class="dialog-top">
+      <h2>"The programme"</h2>
+      <p class="muted">"{@danced} of {programme.pieces.size} danced"</p>
+      <button class="ghost icon" aria-label="Close" on.click={on.close()}>
+        <Icon name={icons.x}/>
+      </button>
+    </div>
+    <ol>
+      for piece in programme.pieces { <Card piece={piece} on.choose={on.close()}/> }
+    </ol>
+  </dialog.Dialog>
+}
+
+view Card(piece: Piece, on.choose) {
+  is_current = piece.id == game.piece.id
+  best = saved.best_dance(piece)
+
+  <li data-piece={piece.id}>
+    <button
+      class="plain piece"
+      aria-label={piece.title}
+      aria-current={if is_current { "true" }}
+      autofocus={is_current}
+      on.click={
+        game.open(piece)
+        on.choose()
+      }
+    >
+      <Thumbnail figure={piece.figure}/>
+      <strong>"{piece.number()}. {piece.title}"</strong>
+      <small>
+        "Par {piece.par}" if best is some(danced) { " · best {danced.history.size}" }
+      </small>
+    </button>
+    if best is some(danced) {
+      <span class="prize"><Rosette award={award.earned(danced.history.size, piece.par)}/></span>
+      <button
+        class="ghost icon small watch"
+        aria-label="Watch your best {piece.title}"
+        on.click={
+          game.watch(piece, danced.history)
+          on.choose()
+        }
+      >
+        <Icon name={icons.play}/>
+      </button>
+    }
+  </li>
+}
+
+view Thumbnail(figure: Figure) {
+  (width, depth) = (figure.green.width * layout.spot_width, figure.green.height * layout.spot_depth)
+
+  <svg viewBox="-24 -24 {width + 48} {depth + 48}" aria-hidden="true">
+    <ground.Lawn green={figure.green}/>
+    for i, mark in figure.marks key i {
+      <path
+        d={ground.pointer}
+        transform="{layout.place(mark.spot)} {ground.slant} rotate({layout.degrees(mark.facing)}) scale(1.1)"
+        fill={cast.member(i).color}
+      />
+    }
+  </svg>
+}

@@ -1,0 +1,88 @@
+import test_tabs { BrowserTab, css, open_tab, wait }
+import ./reading { call_out, dancers, marks, tally }
+import ./rules/answers { shortest }
+
+with test_tabs
+
+fn card(tab: BrowserTab, id: Str) -> Text {
+  tab.click("Dances")
+  text = tab.texts(css("[data-piece={id}] small")).join("")
+  tab.click("Close")
+  text
+}
+
+test "the whole programme can be danced at par, one piece after another" {
+  set_time_limit(120s)
+  tab = open_tab("/")
+  for i, answer in shortest {
+    expect tab.is_visible("Dance {i + 1} of 12") and tab.is_disabled("Undo")
+    call_out(tab, answer)
+    expect dancers(tab) == marks(tab) and tab.is_visible("Perfect. It can’t be done in fewer.")
+    tab.click(if i < 11 { "Next dance" } else { "Your rosettes" })
+  }
+
+  expect tab.is_visible("12 of 12 danced")
+  expect tab.count(css(".programme [aria-label='Gold rosette']")) == 12
+}
+
+test "the best finish is kept through a reload, and a worse one doesn't replace it" {
+  tab = open_tab("/")
+  expect card(tab, "shepherds-hey") == "Par 4"
+  for (letters, best) in [("LRHHHR", 6), ("HHHR", 4), ("LRHHHR", 4)] {
+    call_out(tab, letters)
+    tab.reload()
+    expect card(tab, "shepherds-hey") == "Par 4 · best {best}"
+  }
+}
+
+test "the page comes back to the piece that was chosen last" {
+  tab = open_tab("/")
+  tab.click("Dances")
+  tab.click("Bean Setting")
+  tab.reload()
+  expect tab.is_visible("Dance 4 of 12") and dancers(tab) == "3,1v 4,2v 1,0>"
+  expect tab.count(css(".obstacle")) == 2
+}
+
+test "looking at the programme doesn't disturb a dance" {
+  tab = open_tab("/")
+  call_out(tab, "HH")
+  tab.click("Dances")
+  tab.press("up")
+  tab.click("Shepherd’s Hey")
+  expect tally(tab) == "2 calls, par 4"
+}
+
+test "moving on stops the performance, and the best can be watched later" {
+  tab = open_tab("/")
+  call_out(tab, "HHHR")
+  wait(4s)
+  tab.click("Next dance")
+  wait(10s)
+  expect dancers(tab) == "3,2^ 4,0< 1,0v"
+  tab.click("Dances")
+  tab.click("Watch your best Shepherd’s Hey")
+  wait(1500ms)
+  expect dancers(tab) == "1,3> 2,0v 1,2v" and tab.is_visible("Beat 1 of 4")
+}
+
+test "two tabs each keep their own dance, and share their rosettes" {
+  (one, other) = (open_tab("/"), open_tab("/"))
+  other.click("Dances")
+  other.click("Country Gardens")
+  call_out(one, "HHH")
+  call_out(other, "HLHL")
+  call_out(one, "R")
+  expect card(one, "country-gardens") == "Par 4 · best 4"
+  expect card(other, "shepherds-hey") == "Par 4 · best 4"
+}
+
+test "saved calls that don't finish the dance earn nothing, and can be beaten" {
+  tab = open_tab("/")
+  text = each(`{"latest_piece":"gone","best":{"shepherds-hey":"H","trunkles":"??"}}`, "nonsense")
+  tab.store(:local, "dancers-a-beat-behind", text)
+  tab.reload()
+  expect card(tab, "shepherds-hey") == "Par 4"
+  call_out(tab, "HHHR")
+  expect card(tab, "shepherds-hey") == "Par 4 · best 4"
+}
