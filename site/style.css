@@ -70,7 +70,10 @@ main {
 
 .desk { display: flex; flex-direction: column; grid-area: desk; gap: 0.8rem; min-width: 0; }
 
-.commentary { min-height: 2.7em; font: italic 1rem/1.35 var(--font-heading); }
+.remarks { display: flex; align-items: center; gap: 0.5rem; min-height: 2.75rem; }
+.remarks button { flex: none; }
+.commentary { flex: 1; font: italic 1rem/1.3 var(--font-heading); }
+.commentary.hint { padding-left: 0.6rem; border-left: 4px solid #e3a81c; font-style: normal; font-weight: 700; }
 
 .panel { padding: 0.6rem 0.9rem; border: 1px solid var(--rule); border-radius: 1rem; background: var(--panel); }
 .panel > header { display: flex; align-items: baseline; justify-content: space-between; margin-bottom: 0.35rem; }

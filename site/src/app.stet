@@ -52,7 +52,16 @@ view Desk() {
 
   <div class="desk">
     if @is_finished { <Result on.browse={@is_browsing = true}/> } else { <CallPad/> }
-    <p class="commentary" role="status">{commentary.of(show.shown)}</p>
+    <div class="remarks">
+      <p class="commentary" role="status" class.hint={game.offered is not none}>
+        {game.offered?.sentence() else commentary.of(show.shown)}
+      </p>
+      if not @is_finished {
+        <button class="ghost" on.click={game.ask_for_hint()}>
+          <Icon name={icons.lightbulb}/>"Hint"
+        </button>
+      }
+    </div>
     if @is_finished { <Player/> } else { <Roster dance={game.current}/> }
   </div>
 }

@@ -118,3 +118,17 @@ test "resting on a call previews it for everyone, and makes no call" {
   tab.hover("Undo")
   expect tab.count(css(".preview")) == 0
 }
+
+test "a hint makes no call, and lasts until the dance changes" {
+  tab = open_tab("/")
+  tab.click("Hint")
+  expect commentary(tab) == "Try “Hop”. It leads to a finish on call 4."
+  expect tally(tab) == "0 calls, par 4"
+  call_out(tab, "H")
+  expect commentary(tab) == "Ben and Old Col wait. Ada hops."
+  call_out(tab, "HHH")
+  tab.press("h")
+  expect commentary(tab) == "Undo 1 call to get back on course for par."
+  tab.click("Undo")
+  expect commentary(tab) == "Old Col waits. Ada and Ben hop."
+}

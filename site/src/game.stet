@@ -2,6 +2,7 @@
 import extra/undo
 import ./rules/calls { Call }
 import ./rules/dance
+import ./rules/hint { Hint }
 import ./rules/programme { Piece }
 import ./saved
 import ./show
@@ -25,10 +26,14 @@ pub var is_moving = false
 // The call whose button the pointer is resting on.
 pub var considered: Call? = none
 
+// A hint lasts until the dance changes.
+pub var offered: Hint? = none
+
 pub fn call(step: Call) {
   if @current.is_finished() { return }
   @changes.change(edit @history, it => it.push(step))
   @is_moving = true
+  @offered = none
   if @current.is_finished() {
     // The buttons go away, so the pointer will never be heard to leave them.
     @considered = none
@@ -38,6 +43,8 @@ pub fn call(step: Call) {
 }
 
 pub fn consider(step: Call?) { @considered = step }
+
+pub fn ask_for_hint() { @offered = hint.for_dance(@current, @piece.par) }
 
 pub fn take_back() {
   if @changes.undo(edit @history) { settle() }
@@ -73,5 +80,6 @@ fn load(chosen: Piece, calls: [Call]) {
 
 fn settle() {
   @is_moving = false
+  @offered = none
   show.close()
 }

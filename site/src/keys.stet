@@ -3,13 +3,14 @@ import widgets/shortcuts { Command }
 import ./game
 import ./rules/calls { Call }
 
-pub type Order = call(Call) | undo | redo | start_again
+pub type Order = call(Call) | hint | undo | redo | start_again
 
 const calling: List<Command<Order>> = [
   Command { id: :call(:hop), label: "Hop", keys: "up" },
   Command { id: :call(:back), label: "Hop back", keys: "down" },
   Command { id: :call(:left), label: "Turn left", keys: "left" },
   Command { id: :call(:right), label: "Turn right", keys: "right" },
+  Command { id: :hint, label: "Hint", keys: "h" },
 ]
 
 const correcting: List<Command<Order>> = [
@@ -28,6 +29,7 @@ pub fn press(event: KeyEvent) {
   match order {
     // Every call counts, so a key that's held down makes just one.
     :call(step) => if not event.repeat { game.call(step) }
+    :hint => game.ask_for_hint()
     :undo => game.take_back()
     :redo => game.redo()
     :start_again => game.start_again()
