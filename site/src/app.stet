@@ -8,6 +8,7 @@ import ./rules/commentary
 import ./rules/programme
 import ./panels/programme_dialog { ProgrammeDialog }
 import ./show
+import ./sound
 import ./panels/player { Player }
 import ./panels/result { Result }
 import ./stage/stage { Stage }
@@ -31,6 +32,14 @@ view Masthead() {
     <h1>"Dancers a Beat Behind"</h1>
     <button class="ghost" aria-label="Dances" on.click={@is_browsing = true}>
       <Icon name={icons.layout_grid}/><span class="wide-only">"Dances"</span>
+    </button>
+    <button
+      class="ghost"
+      aria-label={if sound.is_on { "Sound is on" } else { "Sound is off" }}
+      on.click={sound.toggle()}
+    >
+      <Icon name={if sound.is_on { icons.volume_2 } else { icons.volume_x }}/>
+      <span class="wide-only">"Sound"</span>
     </button>
   </header>
 }

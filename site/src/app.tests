@@ -1,10 +1,12 @@
-import test_tabs { css, open_tab, role }
-import ./reading { call_out, commentary, dancers, marks, ribbon, roster, tally, thought }
+import test_tabs { css, role }
+import ./reading {
+  call_out, commentary, dancers, marks, ribbon, roster, tally, thought, open_muted,
+}
 
 with test_tabs
 
 test "the first dance is drawn with its marks" {
-  tab = open_tab("/")
+  tab = open_muted()
   expect tab.is_visible("Shepherd’s Hey") and tab.is_visible("Dance 1 of 12")
   expect dancers(tab) == "0,3> 2,0v 1,2v"
   expect marks(tab) == "3,3v 2,3v 1,3v"
@@ -12,7 +14,7 @@ test "the first dance is drawn with its marks" {
 }
 
 test "each dancer gets to a call in their own time" {
-  tab = open_tab("/")
+  tab = open_muted()
   call_out(tab, "H")
   expect dancers(tab) == "1,3> 2,0v 1,2v"
   call_out(tab, "R")
@@ -25,13 +27,13 @@ test "each dancer gets to a call in their own time" {
 }
 
 test "after a clash with Ada, Old Col obeys at once" {
-  tab = open_tab("/")
+  tab = open_muted()
   call_out(tab, "HLR")
   expect dancers(tab) == "1,3> 2,1> 1,2<"
 }
 
 test "the ribbon, the roster and the bubbles agree on what each dancer does next" {
-  tab = open_tab("/")
+  tab = open_muted()
   expect ribbon(tab) == ["wait C", "wait", "wait B", "next A"]
   expect roster(tab) == ["in time: Your next call", "1 behind: Waits", "3 behind: Waits"]
   expect ["ada", "ben", "col"].map(name => thought(tab, name)) == ["none", "wait", "wait"]
@@ -44,14 +46,14 @@ test "the ribbon, the roster and the bubbles agree on what each dancer does next
 }
 
 test "a clash moves Old Col up the ribbon" {
-  tab = open_tab("/")
+  tab = open_muted()
   call_out(tab, "HL")
   expect ribbon(tab) == ["hop", "left B", "next AC"]
   expect roster(tab)[2] == "in time: Your next call"
 }
 
 test "only a dancer who faces the right way on their mark is counted" {
-  tab = open_tab("/")
+  tab = open_muted()
   call_out(tab, "HHH")
   expect dancers(tab) == "3,3> 2,2v 1,2v" and tab.is_visible("0 of 3 in formation")
   call_out(tab, "L")
@@ -63,14 +65,14 @@ test "only a dancer who faces the right way on their mark is counted" {
 }
 
 test "a clash is pointed out once for the pair" {
-  tab = open_tab("/")
+  tab = open_muted()
   call_out(tab, "HL")
   expect commentary(tab) == "Ada and Old Col clash sticks, and are in time."
   expect tab.texts(css(".burst")) == ["Clack!"]
 }
 
 test "a bump is pointed out, and moves the dancer down the ribbon" {
-  tab = open_tab("/")
+  tab = open_muted()
   call_out(tab, "LHRH")
   expect commentary(tab) == "Ada bumps, and loses a count."
   expect tab.texts(css(".burst")) == ["Oof!"]
@@ -79,7 +81,7 @@ test "a bump is pointed out, and moves the dancer down the ribbon" {
 }
 
 test "Undo takes back a call, and the lag that it cost" {
-  tab = open_tab("/")
+  tab = open_muted()
   expect tab.is_disabled("Undo") and tab.is_disabled("Start again")
   call_out(tab, "LHRH")
   tab.click("Undo")
@@ -88,7 +90,7 @@ test "Undo takes back a call, and the lag that it cost" {
 }
 
 test "starting again by mistake can be undone" {
-  tab = open_tab("/")
+  tab = open_muted()
   call_out(tab, "HH")
   tab.click("Start again")
   tab.press("r")
@@ -98,7 +100,7 @@ test "starting again by mistake can be undone" {
 }
 
 test "the keyboard calls, undoes and redoes" {
-  tab = open_tab("/")
+  tab = open_muted()
   for key in ["right", "left", "up", "down"] { tab.press(key) }
   expect ribbon(tab) == ["right", "left C", "hop", "back B", "next A"]
   for key in ["z", "z", "y"] { tab.press(key) }
@@ -106,7 +108,7 @@ test "the keyboard calls, undoes and redoes" {
 }
 
 test "resting on a call previews it for everyone, and makes no call" {
-  tab = open_tab("/")
+  tab = open_muted()
   call_out(tab, "LHR")
   tab.hover("Hop")
   expect ["bumps", "turns_right", "turns_left"].all(
@@ -120,7 +122,7 @@ test "resting on a call previews it for everyone, and makes no call" {
 }
 
 test "a hint makes no call, and lasts until the dance changes" {
-  tab = open_tab("/")
+  tab = open_muted()
   tab.click("Hint")
   expect commentary(tab) == "Try “Hop”. It leads to a finish on call 4."
   expect tally(tab) == "0 calls, par 4"

@@ -6,6 +6,7 @@ import ./rules/hint { Hint }
 import ./rules/programme { Piece }
 import ./saved
 import ./show
+import ./sound
 
 // The player gets this long to enjoy the formation, before the dance is shown from the top.
 const applause = 1800ms
@@ -34,6 +35,7 @@ pub fn call(step: Call) {
   @changes.change(edit @history, it => it.push(step))
   @is_moving = true
   @offered = none
+  sound.play_latest_beat(@current)
   if @current.is_finished() {
     // The buttons go away, so the pointer will never be heard to leave them.
     @considered = none

@@ -1,6 +1,13 @@
 // Helpers that play the page, and read back what it draws.
-import test_tabs { BrowserTab, css }
+import test_tabs { BrowserTab, css, open_tab }
 import ./rules/answers { called }
+
+// The simulated browser has no sound, so a test that left it on would move to Chromium.
+pub fn open_muted(address: Str = "/") -> BrowserTab {
+  tab = open_tab(address)
+  tab.store(:local, "dancers-a-beat-behind.sound", "false")
+  tab
+}
 
 pub fn call_out(tab: BrowserTab, letters: Str) {
   for call in called(letters) { tab.click(call.label) }

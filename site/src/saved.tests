@@ -1,5 +1,5 @@
-import test_tabs { BrowserTab, css, open_tab, wait }
-import ./reading { call_out, dancers, marks, tally }
+import test_tabs { BrowserTab, css, wait }
+import ./reading { call_out, dancers, marks, tally, open_muted }
 import ./rules/answers { shortest }
 
 with test_tabs
@@ -13,7 +13,7 @@ fn card(tab: BrowserTab, id: Str) -> Text {
 
 test "the whole programme can be danced at par, one piece after another" {
   set_time_limit(120s)
-  tab = open_tab("/")
+  tab = open_muted()
   for i, answer in shortest {
     expect tab.is_visible("Dance {i + 1} of 12") and tab.is_disabled("Undo")
     call_out(tab, answer)
@@ -26,7 +26,7 @@ test "the whole programme can be danced at par, one piece after another" {
 }
 
 test "the best finish is kept through a reload, and a worse one doesn't replace it" {
-  tab = open_tab("/")
+  tab = open_muted()
   expect card(tab, "shepherds-hey") == "Par 4"
   for (letters, best) in [("LRHHHR", 6), ("HHHR", 4), ("LRHHHR", 4)] {
     call_out(tab, letters)
@@ -36,7 +36,7 @@ test "the best finish is kept through a reload, and a worse one doesn't replace 
 }
 
 test "the page comes back to the piece that was chosen last" {
-  tab = open_tab("/")
+  tab = open_muted()
   tab.click("Dances")
   tab.click("Bean Setting")
   tab.reload()
@@ -45,7 +45,7 @@ test "the page comes back to the piece that was chosen last" {
 }
 
 test "looking at the programme doesn't disturb a dance" {
-  tab = open_tab("/")
+  tab = open_muted()
   call_out(tab, "HH")
   tab.click("Dances")
   tab.press("up")
@@ -54,7 +54,7 @@ test "looking at the programme doesn't disturb a dance" {
 }
 
 test "moving on stops the performance, and the best can be watched later" {
-  tab = open_tab("/")
+  tab = open_muted()
   call_out(tab, "HHHR")
   wait(4s)
   tab.click("Next dance")
@@ -67,7 +67,7 @@ test "moving on stops the performance, and the best can be watched later" {
 }
 
 test "two tabs each keep their own dance, and share their rosettes" {
-  (one, other) = (open_tab("/"), open_tab("/"))
+  (one, other) = (open_muted(), open_muted())
   other.click("Dances")
   other.click("Country Gardens")
   call_out(one, "HHH")
@@ -78,7 +78,7 @@ test "two tabs each keep their own dance, and share their rosettes" {
 }
 
 test "saved calls that don't finish the dance earn nothing, and can be beaten" {
-  tab = open_tab("/")
+  tab = open_muted()
   text = each(`{"latest_piece":"gone","best":{"shepherds-hey":"H","trunkles":"??"}}`, "nonsense")
   tab.store(:local, "dancers-a-beat-behind", text)
   tab.reload()

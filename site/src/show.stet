@@ -1,5 +1,6 @@
 // The performance of a finished dance, from its first beat to its last.
 import ./game
+import ./sound
 
 pub const beat_length = 640ms
 
@@ -24,6 +25,7 @@ pub action play(delay: Duration) {
   while not @shown.is_finished() {
     @playhead = @shown.history.size + 1
     @has_stepped = true
+    sound.play_latest_beat(@shown)
     if not @shown.is_finished() { await sleep(beat_length) }
   }
 }

@@ -1,10 +1,10 @@
-import test_tabs { BrowserTab, css, open_tab, role, wait }
-import ./reading { call_out, dancers, ribbon, tally }
+import test_tabs { BrowserTab, css, role, wait }
+import ./reading { call_out, dancers, ribbon, tally, open_muted }
 
 with test_tabs
 
 fn finish_first_dance() -> BrowserTab {
-  tab = open_tab("/")
+  tab = open_muted()
   call_out(tab, "HHHR")
   tab
 }
@@ -17,7 +17,7 @@ test "a dance at par earns gold, and takes no more calls" {
 }
 
 test "a longer dance is told how far over par it is" {
-  tab = open_tab("/")
+  tab = open_muted()
   call_out(tab, "LRHHHR")
   expect tab.is_visible("Danced in 6 calls") and tab.is_visible(role(:img, "Silver rosette"))
   expect tab.is_visible("That’s 2 over par. Gold is for 4.")
@@ -56,6 +56,7 @@ test "the performance can be paused, wound back and resumed" {
 
 test "undoing at any point in the performance goes back to calling" {
   tab = finish_first_dance()
+  tab.hover("Dances")
   wait(each(100ms, 2s, 4s, 10s))
   tab.press("z")
   wait(10s)
