@@ -63,3 +63,45 @@ test "undoing at any point in the performance goes back to calling" {
   expect dancers(tab) == "3,3> 2,2v 1,2v" and tab.is_visible("Hop")
   expect tab.count(css(".trail")) == 0 and tab.count(css(".preview")) == 0
 }
+
+// Returns a dancer's line of the score, with ! for a bump and * for a clash.
+fn line(tab: BrowserTab, name: Str) -> Text {
+  List
+    .filled_by(tab.count(css("[data-beat]")), i => {
+      note = "[data-beat='{i + 1}'] [data-who={name}]"
+      call = if tab.count(css("{note} .rest")) == 1 {
+        "-"
+      } else {
+        tab.attribute(css("{note} [data-call]"), "data-call") else ""
+      }
+
+      call
+        + "!".repeat(tab.count(css("{note} .bump")))
+        + "*".repeat(tab.count(css("{note} .clash")))
+    })
+    .join(" ")
+}
+
+fn finish(title: Str, letters: Str) -> BrowserTab {
+  tab = open_muted()
+  tab.click("Dances")
+  tab.click(title)
+  call_out(tab, letters)
+  tab
+}
+
+test "the score shows the calls that a clash skips" {
+  tab = finish("Lads a-Bunchum", "HHRHR")
+  expect line(tab, "ada") == "hop hop right hop* right"
+  expect line(tab, "ben") == "- hop hop right hop"
+  expect line(tab, "col") == "- - - hop* right"
+  tab.type("Beat", "3")
+  expect tab.count(css("[data-beat='3'] .playhead")) == 1 and tab.count(css(".playhead")) == 1
+}
+
+test "the score shows the hop that a bump repeats" {
+  tab = finish("Young Collins", "HHRHL")
+  expect line(tab, "ada") == "hop hop right hop left"
+  expect line(tab, "ben") == "- hop hop right hop"
+  expect line(tab, "col") == "- - - hop! hop"
+}

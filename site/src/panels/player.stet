@@ -2,6 +2,7 @@
 import icons { Icon }
 import ../game
 import ../show
+import ./score { Score }
 
 pub view Player() {
   live beat = show.shown.history.size
@@ -29,5 +30,6 @@ pub view Player() {
         on.input={show.seek(value)}
       />
     </div>
+    <Score dance={game.current} playhead={@beat}/>
   </section>
 }

@@ -73,10 +73,10 @@ pub const pieces: List<Piece> = [
     advice: "Whoever hops into someone stays put and loses a count, so they try that hop "
       + "again. Somebody here could do with the delay.",
     figure: figure.from_drawing("""
-      .. .. A< .. .. | .. .. .. .. ..
+      .. .. .. Bv .. | .. .. .. .. ..
       .. .. .. .. .. | .. .. .. .. ..
-      .. .. .. .. .. | .. A< C< B< ..
-      .. .. C^ .. B^ | .. .. .. .. ..
+      .. .. .. .. C< | .. A< B< C< ..
+      .. .. .. A< .. | .. .. .. .. ..
       """),
   },
   Piece {
