@@ -1,4 +1,6 @@
 import icons { Icon }
+import site
+import widgets/toasts
 import ./game
 import ./keys
 import ./panels/call_pad { CallPad }
@@ -10,8 +12,10 @@ import ./panels/programme_dialog { ProgrammeDialog }
 import ./show
 import ./sound
 import ./panels/player { Player }
-import ./panels/result { Result }
+import ./panels/result { Challenge, Result }
 import ./stage/stage { Stage }
+
+const config = site.Config { base: "./" }
 
 var is_browsing = false
 
@@ -23,6 +27,7 @@ view Page() {
       <Scene/>
       <Desk/>
     </main>
+    <toasts.ToastList/>
     if @is_browsing { <ProgrammeDialog on.close={@is_browsing = false}/> }
   </div>
 }
@@ -60,7 +65,13 @@ view Desk() {
   live is_finished = game.current.is_finished()
 
   <div class="desk">
-    if @is_finished { <Result on.browse={@is_browsing = true}/> } else { <CallPad/> }
+    if game.is_from_link {
+      <Challenge/>
+    } else if @is_finished {
+      <Result on.browse={@is_browsing = true}/>
+    } else {
+      <CallPad/>
+    }
     <div class="remarks">
       <p class="commentary" role="status" class.hint={game.offered is not none}>
         {game.offered?.sentence() else commentary.of(show.shown)}

@@ -30,6 +30,9 @@ pub var considered: Call? = none
 // A hint lasts until the dance changes.
 pub var offered: Hint? = none
 
+// This is true while the dance is one that came in a link, and isn't the player's own.
+pub var is_from_link = false
+
 pub fn call(step: Call) {
   if @current.is_finished() { return }
   @changes.change(edit @history, it => it.push(step))
@@ -57,6 +60,7 @@ pub fn redo() {
 }
 
 pub fn start_again() {
+  if @is_from_link { return open(@piece) }
   @changes.change(edit @history, it => it.clear())
   settle()
 }
@@ -73,10 +77,18 @@ pub fn watch(chosen: Piece, calls: [Call]) {
   show.play(0s)
 }
 
+// Someone else's dance waits at the start, so that it isn't given away to one who'd rather try it.
+pub fn receive(chosen: Piece, calls: [Call]) {
+  load(chosen, calls)
+  @is_from_link = true
+  show.seek(0)
+}
+
 fn load(chosen: Piece, calls: [Call]) {
   @piece = chosen
   @history = calls
   @changes.clear()
+  @is_from_link = false
   settle()
 }
 

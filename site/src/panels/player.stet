@@ -30,6 +30,7 @@ pub view Player() {
         on.input={show.seek(value)}
       />
     </div>
-    <Score dance={game.current} playhead={@beat}/>
+    // A friend's steps are only written out as far as they've been watched.
+    <Score dance={if game.is_from_link { show.shown } else { game.current }} playhead={@beat}/>
   </section>
 }

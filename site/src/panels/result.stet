@@ -1,6 +1,7 @@
 // How well the dance went, and what to do next.
 import ../game
 import ../rules/award
+import ../sharing
 import ./rosette { Rosette }
 
 pub view Result(on.browse) {
@@ -27,6 +28,18 @@ pub view Result(on.browse) {
         <button class="primary" on.click={on.browse()}>"Your rosettes"</button>
       }
       <button on.click={game.start_again()}>"Start again"</button>
+      <button on.click={sharing.copy_link()}>"Copy link"</button>
+    </div>
+  </section>
+}
+
+// This takes the result's place when the dance came in a link.
+pub view Challenge() {
+  <section class="result panel">
+    <h3>"A friend danced this in {game.current.history.size} calls"</h3>
+    <p>"Watch how they did it, or see if you can match it first."</p>
+    <div class="choices">
+      <button class="primary" on.click={game.start_again()}>"Try it yourself"</button>
     </div>
   </section>
 }

@@ -1,0 +1,42 @@
+import test_tabs { css, wait }
+import ./reading { call_out, dancers, open_muted, tally }
+
+with test_tabs
+
+test "a finished dance can be copied as a link" {
+  tab = open_muted()
+  call_out(tab, "LRHHHR")
+  tab.click("Copy link")
+  expect (tab.copied() else "").ends_with("/?dance=shepherds-hey&calls=LRHHHR")
+}
+
+test "a friend's dance waits to be watched, and earns no rosette" {
+  tab = open_muted("/?dance=country-gardens&calls=HLHL")
+  wait(10s)
+  expect tab.is_visible("A friend danced this in 4 calls") and dancers(tab) == "3,2^ 4,0< 1,0v"
+  expect tab.count(css("[data-beat]")) == 0
+  tab.click("Watch")
+  wait(10s)
+  expect dancers(tab) == "2,1v 3,1v 1,1v" and tab.count(css("[data-beat]")) == 4
+  tab.click("Dances")
+  expect tab.is_visible("0 of 12 danced")
+}
+
+test "trying a friend's dance starts it afresh, and a reload stays with the player" {
+  tab = open_muted("/?dance=country-gardens&calls=HLHL")
+  tab.click("Try it yourself")
+  expect tally(tab) == "0 calls, par 4" and tab.is_disabled("Undo")
+  call_out(tab, "HLHL")
+  tab.click("Next dance")
+  tab.reload()
+  expect tab.is_visible("Dance 3 of 12")
+}
+
+test "a broken link says so, and leaves the page playable" {
+  tab = open_muted(
+    each("/?dance=polka&calls=H", "/?dance=trunkles&calls=HH", "/?dance=trunkles&calls=é")
+  )
+  expect tab.is_visible("That link doesn’t hold a finished dance.")
+  call_out(tab, "H")
+  expect tally(tab) == "1 call, par 4"
+}
