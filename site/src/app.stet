@@ -9,6 +9,7 @@ import ./panels/roster { Roster }
 import ./rules/commentary
 import ./rules/programme
 import ./panels/programme_dialog { ProgrammeDialog }
+import ./panels/help_dialog { HelpDialog }
 import ./show
 import ./sound
 import ./panels/player { Player }
@@ -18,6 +19,7 @@ import ./stage/stage { Stage }
 const config = site.Config { base: "./" }
 
 var is_browsing = false
+var is_reading_help = false
 
 view Page() {
   <div class="page" on.keydown={keys.press(event)}>
@@ -28,6 +30,7 @@ view Page() {
       <Desk/>
     </main>
     <toasts.ToastList/>
+    if @is_reading_help { <HelpDialog on.close={@is_reading_help = false}/> }
     if @is_browsing { <ProgrammeDialog on.close={@is_browsing = false}/> }
   </div>
 }
@@ -45,6 +48,9 @@ view Masthead() {
     >
       <Icon name={if sound.is_on { icons.volume_2 } else { icons.volume_x }}/>
       <span class="wide-only">"Sound"</span>
+    </button>
+    <button class="ghost" aria-label="How to play" on.click={@is_reading_help = true}>
+      <Icon name={icons.circle_help}/><span class="wide-only">"How to play"</span>
     </button>
   </header>
 }

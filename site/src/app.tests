@@ -134,3 +134,15 @@ test "a hint makes no call, and lasts until the dance changes" {
   tab.click("Undo")
   expect commentary(tab) == "Old Col waits. Ada and Ben hop."
 }
+
+test "the rules can be read in the middle of a dance" {
+  tab = open_muted()
+  call_out(tab, "H")
+  tab.click("How to play")
+  expect tab.is_visible("A bump costs a count")
+  tab.press("r")
+  tab.press("escape")
+  expect not tab.is_visible("A bump costs a count") and tally(tab) == "1 call, par 4"
+  tab.press("up")
+  expect tally(tab) == "2 calls, par 4"
+}

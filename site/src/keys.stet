@@ -19,10 +19,12 @@ const correcting: List<Command<Order>> = [
   Command { id: :start_again, label: "Start again", keys: "r" },
 ]
 
+pub const all = calling + correcting
+
 var listener = shortcuts.Listener()
 
 // Once the dance is over, the arrow keys are left to the page.
-live commands = if game.current.is_finished() { correcting } else { calling + correcting }
+live commands = if game.current.is_finished() { correcting } else { all }
 
 pub fn press(event: KeyEvent) {
   order = @listener.press(event, @commands) else return
