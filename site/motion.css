@@ -1,7 +1,7 @@
 /* How the dancers move. --dx and --dy are the way from where one was to where they made for. */
 
 .finished .hanky-arm { rotate: 110deg; }
-.finished .stick-arm { rotate: -55deg; }
+.finished .stick-arm { rotate: -18deg; translate: 0 -3px; }
 
 @media (prefers-reduced-motion: no-preference) {
   :is(.hops, .hops_back) .travel { animation: arrive 0.42s ease-in-out; }
@@ -16,11 +16,13 @@
   .moving .bellows { animation: squeeze 0.5s ease-in-out; }
   .burst { animation: flash 1.3s 0.2s both; }
   .moving .preview { animation: appear 0.2s 0.45s both; }
+  .finished .onlooker { animation: cheer 0.4s 4 ease-out; }
   .petal { animation: fall 1.7s ease-in; }
   .tile.called { animation: shuffle-along 0.25s ease-out; }
 }
 
 @keyframes appear { from { opacity: 0; } }
+@keyframes cheer { 45% { translate: 0 -9px; } }
 @keyframes arrive { from { translate: calc(-1 * var(--dx)) calc(-1 * var(--dy)); } }
 @keyframes rebound { 45% { translate: calc(0.6 * var(--dx)) calc(0.6 * var(--dy)); } }
 @keyframes leap { 45% { translate: 0 -20px; } 88% { translate: 0 0; scale: 1.05 0.93; } }

@@ -57,7 +57,8 @@ test "only a dancer who faces the right way on their mark is counted" {
   call_out(tab, "HHH")
   expect dancers(tab) == "3,3> 2,2v 1,2v" and tab.is_visible("0 of 3 in formation")
   call_out(tab, "L")
-  expect tab.is_visible("2 of 3 in formation")
+  expect tab.is_visible("2 of 3 in formation") and tab.count(css(".mark.met")) == 2
+  expect tab.count(css(".mark.covered[data-who=ada]")) == 1
   expect tab.is_visible(role(:img, "Ben is in formation"))
     and not tab.is_visible(role(:img, "Ada is in formation"))
   expect tab.texts(css(".roster .sr-only"))[0]
@@ -145,4 +146,16 @@ test "the rules can be read in the middle of a dance" {
   expect not tab.is_visible("A bump costs a count") and tally(tab) == "1 call, par 4"
   tab.press("up")
   expect tally(tab) == "2 calls, par 4"
+}
+
+test "the usual undo keys work, and a key that's held down makes one call" {
+  tab = open_muted()
+  tab.key_down("up")
+  for _ in 0..3 { tab.key_repeat("up") }
+  tab.key_up("up")
+  expect tally(tab) == "1 call, par 4"
+  tab.press("ctrl+z")
+  expect tally(tab) == "0 calls, par 4"
+  tab.press("ctrl+shift+z")
+  expect tally(tab) == "1 call, par 4"
 }

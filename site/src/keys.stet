@@ -21,10 +21,16 @@ const correcting: List<Command<Order>> = [
 
 pub const all = calling + correcting
 
+// These do the same as two of the above, for hands that are used to them.
+const habits: List<Command<Order>> = [
+  Command { id: :undo, label: "Undo", keys: "mod+z" },
+  Command { id: :redo, label: "Redo", keys: "mod+shift+z" },
+]
+
 var listener = shortcuts.Listener()
 
 // Once the dance is over, the arrow keys are left to the page.
-live commands = if game.current.is_finished() { correcting } else { all }
+live commands = habits + (if game.current.is_finished() { correcting } else { all })
 
 pub fn press(event: KeyEvent) {
   order = @listener.press(event, @commands) else return

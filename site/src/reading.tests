@@ -39,7 +39,7 @@ fn drawn_poses(tab: BrowserTab, kind: Str, pointer: Str) -> Text {
 
 pub fn dancers(tab: BrowserTab) -> Text { drawn_poses(tab, ".performer", ".facing") }
 
-pub fn marks(tab: BrowserTab) -> Text { drawn_poses(tab, ".mark", "path") }
+pub fn marks(tab: BrowserTab) -> Text { drawn_poses(tab, ".mark", ".outline") }
 
 pub fn tally(tab: BrowserTab) -> Text { tab.texts(css(".tally > *")).join(", ") }
 

@@ -18,6 +18,7 @@ test "the whole programme can be danced at par, one piece after another" {
     expect tab.is_visible("Dance {i + 1} of 12") and tab.is_disabled("Undo")
     call_out(tab, answer)
     expect dancers(tab) == marks(tab) and tab.is_visible("Perfect. It can’t be done in fewer.")
+    wait(1s)
     tab.click(if i < 11 { "Next dance" } else { "Your rosettes" })
   }
 

@@ -6,6 +6,7 @@ with test_tabs
 test "a finished dance can be copied as a link" {
   tab = open_muted()
   call_out(tab, "LRHHHR")
+  wait(1s)
   tab.click("Copy link")
   expect (tab.copied() else "").ends_with("/?dance=shepherds-hey&calls=LRHHHR")
 }
@@ -27,6 +28,7 @@ test "trying a friend's dance starts it afresh, and a reload stays with the play
   tab.click("Try it yourself")
   expect tally(tab) == "0 calls, par 4" and tab.is_disabled("Undo")
   call_out(tab, "HLHL")
+  wait(1s)
   tab.click("Next dance")
   tab.reload()
   expect tab.is_visible("Dance 3 of 12")

@@ -105,3 +105,12 @@ test "the score shows the hop that a bump repeats" {
   expect line(tab, "ben") == "- hop hop right hop"
   expect line(tab, "col") == "- - - hop! hop"
 }
+
+test "a second click on the last call doesn't land on Next dance" {
+  tab = finish_first_dance()
+  expect tab.is_disabled("Next dance") and tab.is_disabled("Start again")
+  wait(700ms)
+  tab.click("Start again")
+  wait(10s)
+  expect tally(tab) == "0 calls, par 4" and dancers(tab) == "0,3> 2,0v 1,2v"
+}

@@ -52,7 +52,7 @@ view Rule(title: Str, sitters: [(Member, Facing, Int)], has_mark: Bool = false, 
           <ground.Mark
             member={:ada}
             pose={Pose { spot: Spot { x: 0, y: 0 }, facing: :south }}
-            is_covered={false}
+            state={:free}
           />
         </g>
       }

@@ -5,6 +5,14 @@ import ../sharing
 import ./rosette { Rosette }
 
 pub view Result(on.browse) {
+  var is_ready = false
+
+  // These buttons appear where the calls were, so one click too many mustn't land on them.
+  task get_ready {
+    await sleep(600ms)
+    @is_ready = true
+  }
+
   count = game.current.history.size
 
   <section class="result panel">
@@ -21,7 +29,7 @@ pub view Result(on.browse) {
         </p>
       </div>
     </div>
-    <div class="choices">
+    <fieldset class="choices" disabled={not @is_ready}>
       if game.piece.next() is some(next) {
         <button class="primary" on.click={game.open(next)}>"Next dance"</button>
       } else {
@@ -29,7 +37,7 @@ pub view Result(on.browse) {
       }
       <button on.click={game.start_again()}>"Start again"</button>
       <button on.click={sharing.copy_link()}>"Copy link"</button>
-    </div>
+    </fieldset>
   </section>
 }
 

@@ -123,7 +123,7 @@ pub const pieces: List<Piece> = [
     id: "rigs-o-marlow",
     title: "Rigs o’ Marlow",
     par: 7,
-    advice: "A stick dance outside the pub. Once a pair have clashed, they mirror each other.",
+    advice: "A stick dance outside the pub. Once a pair have clashed, they dance as opposites.",
     figure: figure.from_drawing("""
       () .. .. .. .. .. | () .. .. .. .. ..
       .. .. .. A^ .. .. | .. Bv .. .. Dv ..

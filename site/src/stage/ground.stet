@@ -33,29 +33,25 @@ pub view Lawn(green: Green) {
   }
 }
 
-// The initial moves to one side when someone else is standing on the mark.
-pub view Mark(member: Member, pose: Pose, is_covered: Bool) {
-  <g class="mark" data-who={member.name} transform={layout.place(pose.spot)}>
-    <path
-      d={pointer}
-      transform="{slant} rotate({layout.degrees(pose.facing)}) scale(1.08)"
-      fill="#fffdf6"
-      fill-opacity="0.72"
-      stroke={member.color}
-      stroke-width="3"
-      stroke-dasharray="7 5"
-      stroke-linejoin="round"
-    />
-    <text
-      transform={if is_covered { "translate(-39 17) scale(0.6)" }}
-      y="9"
-      text-anchor="middle"
-      font-size="26"
-      font-weight="700"
-      fill={member.color}
-    >
-      {member.initial}
-    </text>
+// A mark is met by its own dancer facing the right way. Anyone else just covers it.
+pub type MarkState = free | covered | met
+
+pub view Mark(member: Member, pose: Pose, state: MarkState) {
+  turn = "rotate({layout.degrees(pose.facing)})"
+
+  <g
+    class="mark {state.name}"
+    data-who={member.name}
+    transform={layout.place(pose.spot)}
+    style.color={member.color}
+  >
+    <path class="outline" d={pointer} transform="{slant} {turn} scale(1.08)"/>
+
+    // Someone's hat can hide the mark's point, so its label has an arrow too.
+    <g class="label">
+      <text x="-9" y="9">{member.initial}</text>
+      <path d="M0 -9L8 1H3V8H-3V1H-8Z" transform="translate(12 0) {turn}"/>
+    </g>
   </g>
 }
 

@@ -4,6 +4,7 @@ import ../rules/calls { Call }
 import ../rules/cast
 import ../rules/dance { Dance }
 import ./bursts { Bursts, Petals }
+import ./crowd { Crowd }
 import ./ground
 import ./layout { spot_depth, spot_width }
 import ./musician { Musician }
@@ -29,6 +30,7 @@ pub view Stage(dance: Dance, is_moving: Bool, considered: Call?, has_trails: Boo
     aria-label="The village green, {green.width} spots wide and {green.height} deep"
   >
     <g transform="translate({width / 2} 0)"><Village/><Daisies/></g>
+    <Crowd green_width={width}/>
     <ground.Lawn green={green}/>
     <Marks dance={dance}/>
     if has_trails {
@@ -52,11 +54,13 @@ pub view Stage(dance: Dance, is_moving: Bool, considered: Call?, has_trails: Boo
 
 view Marks(dance: Dance) {
   for i, mark in dance.figure.marks key i {
-    occupant = dance.dancers.find_where(dancer => dancer.pose.spot == mark.spot)
+    is_covered = dance.dancers.any(dancer => dancer.pose.spot == mark.spot)
     <ground.Mark
       member={cast.member(i)}
       pose={mark}
-      is_covered={occupant is not none and occupant != i}
+      state={
+        if dance.dancers[i].pose == mark { :met } else if is_covered { :covered } else { :free }
+      }
     />
   }
 }
