@@ -30,7 +30,9 @@ h1, h2, h3 { font-family: var(--font-heading); }
 }
 
 .masthead { display: flex; align-items: center; gap: 0.25rem; }
-.masthead h1 { margin-right: auto; font-size: 1.7rem; }
+.masthead hgroup { display: flex; flex-wrap: wrap; align-items: baseline; gap: 0 0.8rem; margin-right: auto; }
+.masthead h1 { font-size: 1.7rem; }
+.masthead p { color: var(--muted-foreground); font: italic 1rem var(--font-heading); }
 
 main {
   display: grid;
@@ -74,6 +76,12 @@ main {
 .remarks button { flex: none; }
 .commentary { flex: 1; font: italic 1rem/1.3 var(--font-heading); }
 .commentary.hint { padding-left: 0.6rem; border-left: 4px solid #e3a81c; font-style: normal; font-weight: 700; }
+
+.tip { color: var(--muted-foreground); font-size: 0.8rem; }
+
+@media (hover: none), (max-height: 44rem) {
+  .tip { display: none; }
+}
 
 .panel { padding: 0.6rem 0.9rem; border: 1px solid var(--rule); border-radius: 1rem; background: var(--panel); }
 .panel > header { display: flex; align-items: baseline; justify-content: space-between; margin-bottom: 0.35rem; }

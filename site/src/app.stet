@@ -1,19 +1,20 @@
+// A puzzle in which the player calls steps to morris dancers who lag by different counts.
 import icons { Icon }
 import site
 import widgets/toasts
 import ./game
 import ./keys
 import ./panels/call_pad { CallPad }
+import ./panels/help_dialog { HelpDialog }
+import ./panels/masthead { Masthead }
+import ./panels/player { Player }
+import ./panels/programme_dialog { ProgrammeDialog }
+import ./panels/result { Challenge, Result }
 import ./panels/ribbon { Ribbon }
 import ./panels/roster { Roster }
 import ./rules/commentary
 import ./rules/programme
-import ./panels/programme_dialog { ProgrammeDialog }
-import ./panels/help_dialog { HelpDialog }
 import ./show
-import ./sound
-import ./panels/player { Player }
-import ./panels/result { Challenge, Result }
 import ./stage/stage { Stage }
 
 const config = site.Config { base: "./" }
@@ -23,7 +24,7 @@ var is_reading_help = false
 
 view Page() {
   <div class="page" on.keydown={keys.press(event)}>
-    <Masthead/>
+    <Masthead on.browse={@is_browsing = true} on.help={@is_reading_help = true}/>
     <main>
       <Heading/>
       <Scene/>
@@ -33,26 +34,6 @@ view Page() {
     if @is_reading_help { <HelpDialog on.close={@is_reading_help = false}/> }
     if @is_browsing { <ProgrammeDialog on.close={@is_browsing = false}/> }
   </div>
-}
-
-view Masthead() {
-  <header class="masthead">
-    <h1>"Dancers a Beat Behind"</h1>
-    <button class="ghost" aria-label="Dances" on.click={@is_browsing = true}>
-      <Icon name={icons.layout_grid}/><span class="wide-only">"Dances"</span>
-    </button>
-    <button
-      class="ghost"
-      aria-label={if sound.is_on { "Sound is on" } else { "Sound is off" }}
-      on.click={sound.toggle()}
-    >
-      <Icon name={if sound.is_on { icons.volume_2 } else { icons.volume_x }}/>
-      <span class="wide-only">"Sound"</span>
-    </button>
-    <button class="ghost" aria-label="How to play" on.click={@is_reading_help = true}>
-      <Icon name={icons.circle_help}/><span class="wide-only">"How to play"</span>
-    </button>
-  </header>
 }
 
 view Scene() {
@@ -78,17 +59,28 @@ view Desk() {
     } else {
       <CallPad/>
     }
-    <div class="remarks">
-      <p class="commentary" role="status" class.hint={game.offered is not none}>
-        {game.offered?.sentence() else commentary.of(show.shown)}
+    <Remarks/>
+    if @is_finished {
+      <Player/>
+    } else {
+      <Roster dance={game.current}/>
+      <p class="tip">
+        "The arrow keys call the steps too. Rest the pointer on a call to see what it would do."
       </p>
-      if not @is_finished {
-        <button class="ghost" on.click={game.ask_for_hint()}>
-          <Icon name={icons.lightbulb}/>"Hint"
-        </button>
-      }
-    </div>
-    if @is_finished { <Player/> } else { <Roster dance={game.current}/> }
+    }
+  </div>
+}
+
+view Remarks() {
+  <div class="remarks">
+    <p class="commentary" role="status" class.hint={game.offered is not none}>
+      {game.offered?.sentence() else commentary.of(show.shown)}
+    </p>
+    if not game.current.is_finished() {
+      <button class="ghost" on.click={game.ask_for_hint()}>
+        <Icon name={icons.lightbulb}/>"Hint"
+      </button>
+    }
   </div>
 }
 

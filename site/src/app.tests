@@ -159,3 +159,18 @@ test "the usual undo keys work, and a key that's held down makes one call" {
   tab.press("ctrl+shift+z")
   expect tally(tab) == "1 call, par 4"
 }
+
+test "the page survives being used at random" {
+  set_time_limit(120s)
+  tab = open_muted()
+  tab.run_random_steps(120)
+}
+
+test "a long muddle with a full side still fits a phone" {
+  tab = open_muted()
+  tab.resize(360, 700)
+  tab.click("Dances")
+  tab.click("Bonny Green Garters")
+  call_out(tab, "HHLHHRHHBLHH")
+  expect not tab.overflows_horizontally(css("html"))
+}

@@ -16,6 +16,6 @@
   stroke: #fffdf6;
   stroke-linejoin: round;
   stroke-width: 6;
-  translate: 33px 24px;
+  translate: 35px 13px;
   scale: 0.6;
 }
