@@ -31,7 +31,7 @@
 @keyframes spin-right { from { rotate: -90deg; } }
 @keyframes flourish { 45% { rotate: 125deg; } }
 @keyframes kick { 45% { rotate: -38deg; } }
-@keyframes strike { 35% { rotate: -45deg; } 75% { rotate: 35deg; translate: 10px -12px; } }
+@keyframes strike { 35% { rotate: -45deg; } 75% { rotate: 35deg; translate: 3px -3px; } }
 @keyframes squeeze { 50% { scale: 1.35 1; } }
 @keyframes shuffle-along { from { translate: 3.6rem 0; } }
 

@@ -35,7 +35,7 @@ const petal_colors: List<Literal> = ["#ffffff", "#ff8fa3", "#ffd95a", "#e2483d",
 
 pub view Petals(middle: Int) {
   for i in 0..60 {
-    <g transform="translate({middle - 380 + i * 277 % 760} {-170 + i * 89 % 200})">
+    <g transform="translate({middle - 380 + i * 277 % 760} {-170 + i * i * 89 % 211})">
       <ellipse
         class="petal"
         rx="6"
