@@ -58,6 +58,15 @@ pub fn perform(green: Green, dancers: [Dancer], history: [Call]) -> List<Step> {
 
   claim if is_sound(green, dancers) { is_sound(green, result.map(step => step.after)) }
 
+  // No two dancers pass through each other.
+  claim every one in result {
+    every other in result {
+      one.before.pose.spot == other.before.pose.spot
+        or one.after.pose.spot != other.before.pose.spot
+        or other.after.pose.spot != one.before.pose.spot
+    }
+  }
+
   // A pair who end face to face clash, and are back in time. Otherwise a bump costs one count.
   claim every one in result {
     one.is_clash == any other in result {

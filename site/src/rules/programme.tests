@@ -6,7 +6,7 @@ import ./search
 expect Set.of(pieces.map(piece => piece.id)).size == shortest.size
 
 test "each piece is finished by its answer, and by nothing shorter" {
-  index = each(0..12)
+  index = each(0..shortest.size)
   piece = pieces[index]
   danced = dance.replay(piece.figure, called(shortest[index]))
   expect danced.is_finished() and danced.history.size == piece.par

@@ -17,7 +17,7 @@ fn plain_shortest(so_far: Dance, limit: Int) -> Int? {
 }
 
 test "the search agrees with trying everything" {
-  index = each(0..12)
+  index = each(0..shortest.size)
   stray = each("", "H", "L", "B")
   answer = called(shortest[index])
   opening = answer[..answer.size - 2] + called(stray)
