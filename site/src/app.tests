@@ -42,6 +42,7 @@ test "the ribbon, the roster and the bubbles agree on what each dancer does next
   expect tab.texts(css(".ribbon .tile small")) == ["4", "3", "2", "1"]
   expect roster(tab) == ["in time: Your next call", "1 behind: Hop back", "3 behind: Turn left"]
   expect ["ada", "ben", "col"].map(name => thought(tab, name)) == ["none", "back", "left"]
+  expect tab.texts(css(".ribbon li > small")) == ["in time", "1 behind", "", "3 behind", ""]
   expect tab.texts(css(".name-tag")) == ["B −1", "C −3", "A"]
 }
 
@@ -173,4 +174,20 @@ test "a long muddle with a full side still fits a phone" {
   tab.click("Bonny Green Garters")
   call_out(tab, "HHLHHRHHBLHH")
   expect not tab.overflows_horizontally(css("html"))
+}
+
+test "a dancer is drawn facing their way, and is animated along the way that they came" {
+  tab = open_muted()
+  call_out(tab, "H")
+  expect tab.attribute(css("[data-who=ada] [data-facing]"), "data-facing") == "east"
+  expect tab.attribute(css("[data-who=ben] [data-facing]"), "data-facing") == "south"
+  style = tab.attribute(css(".performer.hops[data-who=ada]"), "style") else ""
+  expect style.contains("--dx: 100px") and style.contains("--dy: 0px")
+}
+
+test "a hop back against the edge is previewed behind the dancer" {
+  tab = open_muted()
+  tab.hover("Hop back")
+  expect tab.attribute(css(".preview[data-motion=hops_in_place]"), "transform")
+    == "translate(50 294) scale(1 0.8) rotate(270)"
 }

@@ -29,10 +29,15 @@ test "the whole programme can be danced at par, one piece after another" {
 test "the best finish is kept through a reload, and a worse one doesn't replace it" {
   tab = open_muted()
   expect card(tab, "shepherds-hey") == "Par 4"
-  for (letters, best) in [("LRHHHR", 6), ("HHHR", 4), ("LRHHHR", 4)] {
+  for (letters, best, prize) in [
+    ("LRHHHR", 6, "Silver"), ("HHHR", 4, "Gold"), ("LRHHHR", 4, "Gold"),
+  ] {
     call_out(tab, letters)
     tab.reload()
     expect card(tab, "shepherds-hey") == "Par 4 · best {best}"
+    tab.click("Dances")
+    expect tab.attribute(css(".prize svg"), "aria-label") == "{prize} rosette"
+    tab.click("Close")
   }
 }
 
@@ -43,6 +48,9 @@ test "the page comes back to the piece that was chosen last" {
   tab.reload()
   expect tab.is_visible("Dance 4 of 12") and dancers(tab) == "3,1v 4,2v 1,0>"
   expect tab.count(css(".obstacle")) == 2
+  for place in ["150 126", "350 210"] {
+    expect tab.count(css(".obstacle[transform='translate({place})']")) == 1
+  }
 }
 
 test "looking at the programme doesn't disturb a dance" {

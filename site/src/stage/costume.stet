@@ -25,6 +25,7 @@ pub view Costume(member: Member, facing: Facing) {
   live is_sideways = facing is :east | :west
 
   <g
+    data-facing={facing.name}
     transform={if facing == :west { "scale(-1 1)" }}
     stroke={ink}
     stroke-width="1.2"
