@@ -1,6 +1,7 @@
 import test_tabs { css, role }
 import ./reading {
-  call_out, commentary, dancers, marks, ribbon, roster, tally, thought, open_muted,
+  call_out, commentary, dancers, marks, name_tags, ribbon, roster, tally, thought, thoughts,
+  open_muted,
 }
 
 with test_tabs
@@ -80,6 +81,31 @@ test "a bump is pointed out, and moves the dancer down the ribbon" {
   expect tab.texts(css(".burst")) == ["Oof!"]
   expect dancers(tab) == "0,2> 3,0v 1,2>"
   expect ribbon(tab) == ["left", "hop C", "right", "hop AB", "next"]
+}
+
+// From the fourth beat, Ada's hop back and Old Col's hop are both for the other's spot.
+test "a long lag is shown in full, and points to the same call wherever it's shown" {
+  tab = open_muted()
+  call_out(tab, "HRBLRLRLRL")
+  expect dancers(tab) == "1,3v 3,1< 1,2v"
+  expect name_tags(tab) == ["A −8", "B −1", "C −10"]
+  expect roster(tab) == ["8 behind: Hop back", "1 behind: Turn left", "10 behind: Hop"]
+  expect thoughts(tab) == ["back", "left", "hop"]
+  expect ribbon(tab) == [
+    "hop C", "right", "back A", "left", "right", "left", "right", "left", "right", "left B", "next",
+  ]
+  expect tab.texts(css(".ribbon li[data-lag='8'] small")) == ["3", "8 behind"]
+  expect tab.texts(css(".ribbon li[data-lag='10'] small")) == ["1", "10 behind"]
+}
+
+test "a lag has no limit" {
+  tab = open_muted()
+  call_out(tab, "HRB" + "LR".repeat(60))
+  expect name_tags(tab) == ["A −121", "B −1", "C −123"]
+  expect roster(tab) == ["121 behind: Hop back", "1 behind: Turn right", "123 behind: Hop"]
+  expect thoughts(tab) == ["back", "right", "hop"]
+  columns = ribbon(tab)
+  expect columns.size == 124 and columns[..4] == ["hop C", "right", "back A", "left"]
 }
 
 test "Undo takes back a call, and the lag that it cost" {

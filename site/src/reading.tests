@@ -72,4 +72,13 @@ pub fn thought(tab: BrowserTab, name: Str) -> Text {
   tab.attribute(css("{bubble} [data-call]"), "data-call") else ""
 }
 
+// Returns the bubbles and the name tags in the side's order, and not in the order they're drawn.
+pub fn thoughts(tab: BrowserTab) -> List<Text> { side(tab).map(name => thought(tab, name)) }
+
+pub fn name_tags(tab: BrowserTab) -> List<Text> {
+  side(tab).flat_map(name => tab.texts(css(".performer[data-who={name}] .name-tag")))
+}
+
+fn side(tab: BrowserTab) -> List<Text> { names[..tab.count(css(".performer"))] }
+
 pub fn commentary(tab: BrowserTab) -> Text { tab.texts(css(".commentary")).join(" ") }
