@@ -1,5 +1,5 @@
 // The calls, what each asks of a dancer, and which of them a lag points to.
-import ./green { Green, Pose }
+import ./green { Green, Pose, is_clockwise }
 
 pub table Call | label: Str   | letter: Str {
   hop          | "Hop"        | "H"
@@ -28,6 +28,25 @@ pub fn call_at(history: [Call], lag: Int) -> Call? {
 // Returns where a call takes a dancer who meets nobody. One who has no call yet waits, and one
 // whose way is closed by the edge or an obstacle hops on the spot.
 pub fn aim(green: Green, from: Pose, call: Call?) -> Pose {
+  claim if call is none { result == from }
+
+  // A hop goes one spot whenever that spot is open, and never turns the dancer.
+  claim if call is some(:hop | :back) {
+    target = if call == :hop { from.ahead() } else { from.behind() }
+    result.facing == from.facing
+      and result.spot == if green.is_open(target) { target } else { from.spot }
+  }
+
+  // A turn is a quarter turn on the spot. Every dancer in a Dance is on open ground.
+  claim if call == :right and green.is_open(from.spot) {
+    result.spot == from.spot and is_clockwise(from.facing, result.facing)
+  }
+
+  claim if call == :left and green.is_open(from.spot) {
+    result.spot == from.spot and is_clockwise(result.facing, from.facing)
+  }
+
+  // Whatever the call, nobody hops onto closed ground, goes two spots, or both hops and turns.
   claim result.spot == from.spot or green.is_open(result.spot)
   claim (result.spot.x - from.spot.x).abs() + (result.spot.y - from.spot.y).abs() <= 1
   claim result.spot == from.spot or result.facing == from.facing

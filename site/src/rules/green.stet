@@ -26,9 +26,32 @@ pub table Facing.left(self) -> Facing {
 
 pub data Pose { spot: Spot, facing: Facing }
 
-pub fn Pose.ahead(self) -> Spot { Spot { x: @spot.x + @facing.dx, y: @spot.y + @facing.dy } }
+pub fn Pose.ahead(self) -> Spot {
+  claim is_along(self, 1, result)
 
-pub fn Pose.behind(self) -> Spot { Spot { x: @spot.x - @facing.dx, y: @spot.y - @facing.dy } }
+  Spot { x: @spot.x + @facing.dx, y: @spot.y + @facing.dy }
+}
+
+pub fn Pose.behind(self) -> Spot {
+  claim is_along(self, -1, result)
+
+  Spot { x: @spot.x - @facing.dx, y: @spot.y - @facing.dy }
+}
+
+// The claims use these two in place of the tables above, so that a slip in a table is caught.
+spec fn is_along(from: Pose, distance: Int, to: Spot) -> Bool {
+  (across, down) = (to.x - from.spot.x, to.y - from.spot.y)
+  match from.facing {
+    :north => across == 0 and down == -distance
+    :east => across == distance and down == 0
+    :south => across == 0 and down == distance
+    :west => across == -distance and down == 0
+  }
+}
+
+pub spec fn is_clockwise(from: Facing, to: Facing) -> Bool {
+  (from, to) is (:north, :east) | (:east, :south) | (:south, :west) | (:west, :north)
+}
 
 pub type Prop = maypole | barrel | sheep
 
@@ -37,6 +60,11 @@ pub data Obstacle { spot: Spot, prop: Prop }
 pub data Green { width: Int, height: Int, obstacles: List<Obstacle> = [] }
 
 pub fn Green.is_open(self, spot: Spot) -> Bool {
+  claim result
+    == (0 <= spot.x < @width
+      and 0 <= spot.y < @height
+      and every obstacle in @obstacles { obstacle.spot.x != spot.x or obstacle.spot.y != spot.y })
+
   0 <= spot.x < @width
     and 0 <= spot.y < @height
     and not @obstacles.any(obstacle => obstacle.spot == spot)
