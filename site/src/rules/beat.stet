@@ -56,6 +56,13 @@ pub fn perform(green: Green, dancers: [Dancer], history: [Call]) -> List<Step> {
     }
   }
 
+  // Bumps can't be each other's cause. A lone dancer, a file or a ring with a clear way all go.
+  claim every group: Set<Int> {
+    if has_clear_way(green, result, group) {
+      every i, step in result { not (group.has(i) and step.is_bump) }
+    }
+  }
+
   claim if is_sound(green, dancers) { is_sound(green, result.map(step => step.after)) }
 
   // No two dancers pass through each other.
@@ -100,6 +107,21 @@ pub fn perform(green: Green, dancers: [Dancer], history: [Call]) -> List<Step> {
 }
 
 spec fn aim_of(green: Green, step: Step) -> Pose { calls.aim(green, step.before.pose, step.call) }
+
+// Whether each in the group aims for a spot that nobody else does, and that's empty or is being
+// left by another of the group who isn't coming the other way.
+spec fn has_clear_way(green: Green, steps: [Step], group: Set<Int>) -> Bool {
+  every i, one in steps {
+    every j, other in steps {
+      if group.has(i) and j != i {
+        aim_of(green, other).spot != aim_of(green, one).spot
+          and if other.before.pose.spot == aim_of(green, one).spot {
+            group.has(j) and aim_of(green, other).spot != one.before.pose.spot
+          }
+      }
+    }
+  }
+}
 
 pub fn are_face_to_face(one: Pose, other: Pose) -> Bool {
   one.ahead() == other.spot and other.ahead() == one.spot
