@@ -17,12 +17,32 @@ pub type Dance {
     every j, other in @dancers { i == j or one.pose.spot != other.pose.spot }
   }
 
+  // Each beat is the one that the rules give, from where the last left off and the calls up to
+  // then.
+  claim every i, steps in @beats {
+    steps == beat.perform(@figure.green, side_after(@figure, @beats, i), @history[..i + 1])
+  }
+  claim @dancers == side_after(@figure, @beats, @beats.size)
+
+  // No dance goes on past the closing formation.
+  claim every i in 0..@beats.size { not @figure.is_formed(side_after(@figure, @beats, i)) }
+
+// The dancers as they stood after that many of the beats.
+spec fn side_after(figure: Figure, beats: [List<Step>], count: Int) -> [Dancer] {
+  require 0 <= count <= beats.size
+
+  if count == 0 { figure.start } else { beats[count - 1].map(step => step.after) }
+}
+
 pub fn Dance.new(figure: Figure) -> Dance {
   Dance { figure, history: [], dancers: figure.start, beats: [] }
 }
 
 // Returns the dance after these calls. Any that come after the closing formation are dropped.
 pub fn replay(figure: Figure, history: [Call]) -> Dance {
+  claim result.figure == figure and result.history.is_prefix_of(history)
+  claim result.history == history or result.is_finished()
+
   var dance = Dance(figure)
   for call in history { dance.call(call) }
   dance
@@ -39,6 +59,10 @@ pub type Cue = waits | repeats(call: Call) | follows_caller
 
 // This is what the page displays for a lag. `call` claims that the dancer then does just that.
 pub fn Dance.cue(self, lag: Int) -> Cue {
+  claim if lag == 0 { result == :follows_caller }
+  claim if 1 <= lag <= @history.size { result == :repeats(@history[@history.size - lag]) }
+  claim if lag > @history.size { result == :waits }
+
   if lag == 0 { return :follows_caller }
   :repeats(calls.call_at(@history, lag - 1) else return :waits)
 }
@@ -52,6 +76,9 @@ pub fn Dance.call(edit self, call: Call) {
       and @beats == old @beats + [beat.perform(@figure.green, old @dancers, @history)]
       and @dancers == @beats[@beats.size - 1].map(step => step.after)
   }
+
+  // The preview of a call is just what the call then does.
+  claim if not old @is_finished() { @beats.last() == (old self).preview(call) }
 
   claim if not old @is_finished() {
     every i, step in @beats[@beats.size - 1] {
@@ -72,14 +99,24 @@ pub fn Dance.call(edit self, call: Call) {
 
 // Returns the steps that a call would bring, without making it.
 pub fn Dance.preview(self, call: Call) -> List<Step> {
+  // `call` claims that it then plays just these steps.
+  claim result.map(step => step.before) == @dancers
+
   beat.perform(@figure.green, @dancers, @history + [call])
 }
 
 // Returns the dance as it stood after that many beats.
-pub fn Dance.rewound_to(self, beats: Int) -> Dance { replay(@figure, @history[..beats]) }
+pub fn Dance.rewound_to(self, beats: Int) -> Dance {
+  claim result.figure == @figure and result.history == @history[..beats]
+  claim result.beats == @beats[..beats] and result.dancers == side_after(@figure, @beats, beats)
+
+  replay(@figure, @history[..beats])
+}
 
 // Returns how many dancers are on their marks, and facing the right way.
 pub fn Dance.placed_count(self) -> Int {
+  claim result == range_list(0, @dancers.size).count(i => @dancers[i].pose == @figure.marks[i])
+
   var count = 0
   for i, dancer in @dancers {
     if dancer.pose == @figure.marks[i] { count += 1 }
@@ -90,5 +127,37 @@ pub fn Dance.placed_count(self) -> Int {
 
 // Returns where a dancer stood at the start, and after each beat.
 pub fn Dance.route(self, index: Int) -> List<Spot> {
+  claim result.size == @beats.size + 1
+  claim every i, spot in result { spot == side_after(@figure, @beats, i)[index].pose.spot }
+
   [@figure.start[index].pose.spot] + @beats.map(steps => steps[index].after.pose.spot)
+}
+
+// The page keeps only the calls, and replays them all after each. So the new dance has to have the
+// same past as the old, and then the beat that was previewed.
+pub proof fn adds_the_previewed_beat(earlier: Dance, call: Call, later: Dance) {
+  require later.figure == earlier.figure and later.history == earlier.history + [call]
+
+  claim later.beats == earlier.beats + [earlier.preview(call)]
+
+  spec count = earlier.beats.size
+  has_the_same_past(earlier, later, count)
+  prove side_after(later.figure, later.beats, count) == earlier.dancers
+  prove later.history[..count + 1] == earlier.history + [call]
+  prove later.beats[count] == earlier.preview(call)
+}
+
+proof fn has_the_same_past(earlier: Dance, later: Dance, count: Int) {
+  require later.figure == earlier.figure and earlier.history.is_prefix_of(later.history)
+  require 0 <= count <= earlier.beats.size
+
+  claim later.beats[..count] == earlier.beats[..count]
+
+  if count > 0 {
+    has_the_same_past(earlier, later, count - 1)
+    prove later.history[..count] == earlier.history[..count]
+    prove side_after(later.figure, later.beats, count - 1)
+      == side_after(earlier.figure, earlier.beats, count - 1)
+    prove later.beats[count - 1] == earlier.beats[count - 1]
+  }
 }
