@@ -9,15 +9,36 @@ pub table Call | label: Str   | letter: Str {
 }
 
 // A history is written with a letter for each call, as in "HHLB".
-pub fn write(history: [Call]) -> Text { history.map(call => call.letter).join("") }
+pub fn write(history: [Call]) -> Text {
+  claim result.bytes == history.map(letter_of)
+
+  history.map(call => call.letter).join("")
+}
 
 pub fn read(letters: Str) -> List<Call>? {
+  claim (result is not none) == every byte in letters.bytes { byte is 'H' | 'B' | 'L' | 'R' }
+  claim if result is some(found) { found.map(letter_of) == letters.bytes }
+
   var history = List<Call>()
   for letter in letters.chars {
+    invariant history.map(letter_of) + _rest.bytes == letters.bytes
+
     history.push(try Call.all.first_where(call => call.letter == "{letter}"))
   }
 
   history
+}
+
+pub proof fn reads_back(history: [Call]) { claim read(write(history)) == history }
+
+// Saves and links that are already out there use these letters, whatever the table comes to say.
+pub spec fn letter_of(call: Call) -> u8 {
+  match call {
+    :hop => 'H'
+    :back => 'B'
+    :left => 'L'
+    :right => 'R'
+  }
 }
 
 // Returns the call that is `lag` places before the latest, or none if the history is too short.
