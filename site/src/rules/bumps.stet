@@ -18,6 +18,7 @@ pub fn find(moves: [Move]) -> List<Bool> {
     invariant bumped.size == moves.size
     invariant every i in 0..moves.size { not bumped[i] or is_blocked(moves, bumped, i) }
     invariant every group: Set<Int> { spares(moves, bumped, group) }
+    decreases bumped.count_of(false)
 
     bumped[found] = true
   }

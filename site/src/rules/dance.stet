@@ -40,6 +40,8 @@ pub fn Dance.new(figure: Figure) -> Dance {
 
 // Returns the dance after these calls. Any that come after the closing formation are dropped.
 pub fn replay(figure: Figure, history: [Call]) -> Dance {
+  claim never panics
+  claim terminates
   claim result.figure == figure and result.history.is_prefix_of(history)
   claim result.history == history or result.is_finished()
 
@@ -99,6 +101,9 @@ pub fn Dance.call(edit self, call: Call) {
 
 // Returns the steps that a call would bring, without making it.
 pub fn Dance.preview(self, call: Call) -> List<Step> {
+  claim never panics
+  claim terminates
+
   // `call` claims that it then plays just these steps.
   claim result.map(step => step.before) == @dancers
 
@@ -107,6 +112,9 @@ pub fn Dance.preview(self, call: Call) -> List<Step> {
 
 // Returns the dance as it stood after that many beats.
 pub fn Dance.rewound_to(self, beats: Int) -> Dance {
+  require 0 <= beats <= @beats.size
+
+  claim never panics
   claim result.figure == @figure and result.history == @history[..beats]
   claim result.beats == @beats[..beats] and result.dancers == side_after(@figure, @beats, beats)
 
