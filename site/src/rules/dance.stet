@@ -45,8 +45,19 @@ pub fn replay(figure: Figure, history: [Call]) -> Dance {
   claim result.figure == figure and result.history.is_prefix_of(history)
   claim result.history == history or result.is_finished()
 
+  // Any dance can be had back from its calls.
+  claim every other: Dance {
+    if other.figure == figure and other.history == history { result == other }
+  }
+
   var dance = Dance(figure)
   for call in history { dance.call(call) }
+  prove every other: Dance {
+    if other.figure == figure and other.history == history { dance == other }
+  } by {
+    is_all_of(dance, other)
+  }
+
   dance
 }
 
@@ -153,6 +164,19 @@ pub proof fn adds_the_previewed_beat(earlier: Dance, call: Call, later: Dance) {
   prove side_after(later.figure, later.beats, count) == earlier.dancers
   prove later.history[..count + 1] == earlier.history + [call]
   prove later.beats[count] == earlier.preview(call)
+}
+
+// A dance can't stop short of another with the same calls, as that would go on past the formation.
+proof fn is_all_of(earlier: Dance, later: Dance) {
+  require later.figure == earlier.figure and earlier.history.is_prefix_of(later.history)
+  require earlier.history == later.history or earlier.is_finished()
+
+  claim earlier == later
+
+  spec count = earlier.beats.size
+  has_the_same_past(earlier, later, count)
+  prove side_after(later.figure, later.beats, count) == earlier.dancers
+  prove count == later.beats.size
 }
 
 proof fn has_the_same_past(earlier: Dance, later: Dance, count: Int) {
