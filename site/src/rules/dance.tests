@@ -1,4 +1,6 @@
 import ./green { Facing, Pose, Spot }
+import ./model { Walker, model_of, place_of }
+import ./programme
 
 const line_up = figure.from_drawing("""
   A> .. .. .. .. .. | .. .. .. .. A> ..
@@ -53,4 +55,34 @@ test "marks that are reached on different beats don't add up" {
   expect columns(dance.rewound_to(1)) == [1, 0]
   expect columns(dance) == [2, 1]
   expect not dance.is_finished()
+}
+
+// Everyone here is in time, so the first hop takes a ring of four round, with a fifth to spoil it.
+const crowded = Figure {
+  green: green.Green { width: 3, height: 3 },
+  start: [(0, 0, Facing.east), (1, 0, :south), (1, 1, :west), (0, 1, :north), (2, 1, :south)].map(
+    ((x, y, facing)) => Dancer { pose: Pose { spot: Spot { x, y }, facing }, lag: 0 }
+  ),
+  marks: List.filled(5, Pose { spot: Spot { x: 0, y: 0 }, facing: :north }),
+}
+
+test "every beat agrees with the plain model" (history: List<Call>) {
+  for puzzle in programme.pieces.map(piece => piece.figure) + [crowded] {
+    var plain = model_of(puzzle, "")
+    danced = replay(puzzle, history)
+    for i, steps in danced.beats {
+      expect not plain.is_over()
+      plain = plain.after(history[i].letter)
+      expect plain.side == steps.map(step => Walker {
+        place: place_of(step.after.pose),
+        lag: step.after.lag,
+        did: step.call?.letter else "-",
+        has_bumped: step.is_bump,
+        has_clashed: step.is_clash,
+      })
+    }
+
+    expect danced.is_finished() == plain.is_over()
+    expect danced.beats.size == history.size or plain.is_over()
+  }
 }
