@@ -1,0 +1,148 @@
+// Plays the page, and compares all that it shows with the plain model.
+import random
+import test_tabs { BrowserTab, css }
+import ./reading { call_out, dancers, marks, name_tags, open_muted, ribbon, roster, thoughts }
+import ./rules/answers { shortest }
+import ./rules/model { Model, Place, model_of, place_of }
+import ./rules/programme { Piece }
+
+with test_tabs
+
+const initials: List<Text> = ["A", "B", "C", "D", "E", "F"]
+
+// What the ribbon and the roster say for each of the model's letters. "?" is the call to come.
+table names_for(letter: Str) -> (Str, Str) {
+  "H"  => ("hop", "Hop")
+  "B"  => ("back", "Hop back")
+  "L"  => ("left", "Turn left")
+  "R"  => ("right", "Turn right")
+  "?"  => ("next", "Your next call")
+  else => ("wait", "Waits")
+}
+
+fn pointed_to(plain: Model, lag: Int) -> Text {
+  at = plain.letters.size - lag
+  if at < 0 { "-" } else { "{"{plain.letters}?"[at..at + 1]}" }
+}
+
+fn drawn(place: Place) -> Text {
+  arrow = match (place.dx, place.dy) {
+    (0, -1) => "^"
+    (1, 0) => ">"
+    (0, 1) => "v"
+    else => "<"
+  }
+
+  "{place.x},{place.y}{arrow}"
+}
+
+fn expected_ribbon(plain: Model) -> List<Text> {
+  longest = (plain.side.map(walker => walker.lag) + [plain.letters.size]).max() else 0
+  var columns = List.filled_by(longest + 1, lag => "{names_for(pointed_to(plain, lag)).0} ")
+  if plain.is_over() { columns[0] = "end " }
+  for i, walker in plain.side { columns[walker.lag] += initials[i] }
+  columns.map(column => "{column.trim()}").reversed()
+}
+
+// The green and the ribbon are there both while a dance is called and while it's performed.
+fn check_scene(tab: BrowserTab, plain: Model) {
+  expect dancers(tab) == plain.side.map(walker => drawn(walker.place)).join(" ")
+  expect ribbon(tab) == expected_ribbon(plain)
+  expect name_tags(tab) == List.filled_by(plain.side.size, i => {
+    if plain.side[i].lag == 0 { initials[i] } else { "{initials[i]} −{plain.side[i].lag}" }
+  })
+
+  expect thoughts(tab) == plain.side.map(walker => {
+    if walker.lag == 0 or plain.is_over() {
+      "none"
+    } else {
+      "{names_for(pointed_to(plain, walker.lag)).0}"
+    }
+  })
+
+  expect tab.count(css(".mark.met")) == placed_count(plain)
+  expect tab.count(css(".stage.finished")) == if plain.is_over() { 1 } else { 0 }
+}
+
+fn placed_count(plain: Model) -> Int {
+  List.filled_by(plain.side.size, i => plain.is_on_mark(i)).count(is_placed => is_placed)
+}
+
+fn check_calling(tab: BrowserTab, plain: Model) {
+  check_scene(tab, plain)
+  expect tab.is_visible("Danced in {plain.letters.size} calls") == plain.is_over()
+  if plain.is_over() { return }
+  expect roster(tab) == plain.side.map(walker => {
+    lag = if walker.lag == 0 { "in time" } else { "{walker.lag} behind" }
+    "{lag}: {names_for(pointed_to(plain, walker.lag)).1}"
+  })
+
+  expect tab.is_visible("{placed_count(plain)} of {plain.side.size} in formation")
+  expect tab.count(css(".roster .tick")) == placed_count(plain)
+}
+
+fn open_piece(piece: Piece) -> BrowserTab {
+  tab = open_muted()
+  tab.click("Dances")
+  tab.click(piece.title)
+  tab
+}
+
+test "each piece is shown as the model dances it, from the first call to the formation" {
+  index = each(0..shortest.size)
+  piece = programme.pieces[index]
+  tab = open_piece(piece)
+  expect marks(tab) == piece.figure.marks.map(mark => drawn(place_of(mark))).join(" ")
+  var plain = model_of(piece.figure, "")
+  check_calling(tab, plain)
+  for letter in shortest[index].chars {
+    call_out(tab, "{letter}")
+    plain = plain.after("{letter}")
+    check_calling(tab, plain)
+  }
+}
+
+const arrows: List<(Text, Text)> = [("up", "H"), ("down", "B"), ("left", "L"), ("right", "R")]
+
+// Presses keys at random, and returns the longest lag that was shown. Most of the keys are calls,
+// since it takes a long dance for lags to build up.
+fn play_at_random(piece: Piece, seed: Int) -> Int {
+  tab = open_piece(piece)
+  start = model_of(piece.figure, "")
+  var rng = random.new(seed), longest_lag = 0
+  var plain = copy start, past = List<Model>(), future = List<Model>()
+  for _ in 0..30 {
+    match rng.below(30) {
+      0..=2 => {
+        tab.press("z")
+        if past.pop() is some(earlier) { future.push(replace(edit plain, earlier)) }
+      }
+      3..=5 => {
+        tab.press("y")
+        if future.pop() is some(later) { past.push(replace(edit plain, later)) }
+      }
+      roll => {
+        (key, letter) = arrows[roll % 4]
+        tab.press(if roll == 6 { "r" } else { key })
+        next = if roll == 6 { start } else { plain.after(letter) }
+        if next != plain {
+          past.push(replace(edit plain, next))
+          future.clear()
+        }
+      }
+    }
+
+    check_calling(tab, plain)
+    for walker in plain.side { longest_lag = max(longest_lag, walker.lag) }
+  }
+
+  longest_lag
+}
+
+test "the page agrees with the model through calls, undo, redo and starting again" {
+  set_time_limit(120s)
+  lags = List.filled_by(programme.pieces.size, i => play_at_random(programme.pieces[i], i))
+
+  // The seeds are fixed, and this says that they still reach what the test is for.
+  expect lags.count(lag => lag > 5) >= 3
+}
