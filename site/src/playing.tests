@@ -1,9 +1,11 @@
 // Plays the page, and compares all that it shows with the plain model.
 import random
 import test_tabs { BrowserTab, css }
-import ./reading { call_out, dancers, marks, name_tags, open_muted, ribbon, roster, thoughts }
+import ./reading {
+  call_out, dancers, line, marks, name_tags, names, open_muted, ribbon, roster, thoughts,
+}
 import ./rules/answers { shortest }
-import ./rules/model { Model, Place, model_of, place_of }
+import ./rules/model { Model, Place, Walker, model_of, place_of }
 import ./rules/programme { Piece }
 
 with test_tabs
@@ -99,6 +101,58 @@ test "each piece is shown as the model dances it, from the first call to the for
     call_out(tab, "{letter}")
     plain = plain.after("{letter}")
     check_calling(tab, plain)
+  }
+}
+
+fn scored(walker: Walker) -> Text {
+  note = if walker.did == "-" { "-" } else { names_for(walker.did).0 }
+  note + (if walker.has_bumped { "!" } else { "" }) + (if walker.has_clashed { "*" } else { "" })
+}
+
+test "each beat of a performance, and its score, are those that were danced" {
+  set_time_limit(120s)
+  (index, letters) = each((0, "LLBLLLLRLRRHHR"), (7, "HHLHHL"), (11, "HLRHLLLHR"))
+  piece = programme.pieces[index]
+  tab = open_piece(piece)
+  call_out(tab, letters)
+  beats = List.filled_by(letters.size + 1, beat => model_of(piece.figure, letters[..beat]))
+  for beat, plain in beats {
+    tab.type("Beat", "{beat}")
+    check_scene(tab, plain)
+  }
+
+  for i, name in names[..piece.figure.start.size] {
+    expect line(tab, name) == beats[1..].map(plain => scored(plain.side[i])).join(" ")
+  }
+}
+
+fn motion_of(from: Walker, to: Walker) -> Str {
+  match to.did {
+    "-" => "waits"
+    "L" => "turns_left"
+    "R" => "turns_right"
+    _ if to.has_bumped => "bumps"
+    _ if to.place == from.place => "hops_in_place"
+    "H" => "hops"
+    else => "hops_back"
+  }
+}
+
+test "each dancer's preview is the step that they would take" {
+  set_time_limit(120s)
+  (index, letters) = each((0, ""), (0, "LHR"), (0, "LLBLLLLRLRRH"), (7, "HHLH"), (11, "HLRHLL"))
+  piece = programme.pieces[index]
+  tab = open_piece(piece)
+  call_out(tab, letters)
+  plain = model_of(piece.figure, letters)
+  for letter in ["H", "B", "L", "R"] {
+    tab.hover(names_for(letter).1)
+    expect tab.count(css(".preview")) == plain.side.size
+    for i, walker in plain.side {
+      at = "translate({walker.place.x * 100 + 50} {walker.place.y * 84 + 42})"
+      expect tab.attribute(css(".preview[transform^='{at}']"), "data-motion")
+        == motion_of(walker, plain.after(letter).side[i])
+    }
   }
 }
 

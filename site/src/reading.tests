@@ -29,7 +29,7 @@ fn drawn_pose(tab: BrowserTab, group: Str, pointer: Str) -> Text {
   "nowhere"
 }
 
-const names: List<Text> = ["ada", "ben", "col", "dot", "eli", "fay"]
+pub const names: List<Text> = ["ada", "ben", "col", "dot", "eli", "fay"]
 
 fn drawn_poses(tab: BrowserTab, kind: Str, pointer: Str) -> Text {
   names[..tab.count(css(kind))]
@@ -82,3 +82,21 @@ pub fn name_tags(tab: BrowserTab) -> List<Text> {
 fn side(tab: BrowserTab) -> List<Text> { names[..tab.count(css(".performer"))] }
 
 pub fn commentary(tab: BrowserTab) -> Text { tab.texts(css(".commentary")).join(" ") }
+
+// Returns a dancer's line of the score, with ! for a bump and * for a clash.
+pub fn line(tab: BrowserTab, name: Str) -> Text {
+  List
+    .filled_by(tab.count(css("[data-beat]")), i => {
+      note = "[data-beat='{i + 1}'] [data-who={name}]"
+      call = if tab.count(css("{note} .rest")) == 1 {
+        "-"
+      } else {
+        tab.attribute(css("{note} [data-call]"), "data-call") else ""
+      }
+
+      call
+        + "!".repeat(tab.count(css("{note} .bump")))
+        + "*".repeat(tab.count(css("{note} .clash")))
+    })
+    .join(" ")
+}

@@ -1,5 +1,5 @@
 import test_tabs { BrowserTab, css, role, wait }
-import ./reading { call_out, dancers, ribbon, tally, open_muted }
+import ./reading { call_out, dancers, line, name_tags, ribbon, tally, open_muted }
 
 with test_tabs
 
@@ -64,24 +64,6 @@ test "undoing at any point in the performance goes back to calling" {
   expect tab.count(css(".trail")) == 0 and tab.count(css(".preview")) == 0
 }
 
-// Returns a dancer's line of the score, with ! for a bump and * for a clash.
-fn line(tab: BrowserTab, name: Str) -> Text {
-  List
-    .filled_by(tab.count(css("[data-beat]")), i => {
-      note = "[data-beat='{i + 1}'] [data-who={name}]"
-      call = if tab.count(css("{note} .rest")) == 1 {
-        "-"
-      } else {
-        tab.attribute(css("{note} [data-call]"), "data-call") else ""
-      }
-
-      call
-        + "!".repeat(tab.count(css("{note} .bump")))
-        + "*".repeat(tab.count(css("{note} .clash")))
-    })
-    .join(" ")
-}
-
 fn finish(title: Str, letters: Str) -> BrowserTab {
   tab = open_muted()
   tab.click("Dances")
@@ -104,6 +86,17 @@ test "the score shows the hop that a bump repeats" {
   expect line(tab, "ada") == "hop hop right hop left"
   expect line(tab, "ben") == "- hop hop right hop"
   expect line(tab, "col") == "- - - hop! hop"
+}
+
+// Old Col hops back into Ada six times, and then takes up the calls where he left off.
+test "a dancer who is nine behind does the calls that lag points to, and can finish" {
+  tab = finish("Shepherd’s Hey", "LLBLLLLRLRRHHR")
+  expect tab.is_visible("Danced in 14 calls") and tab.is_visible(role(:img, "Bronze rosette"))
+  expect line(tab, "col") == "- - - left left back! back! back! back! back! back! back left left"
+  for (beat, tag) in [(5, "C −3"), (6, "C −4"), (11, "C −9"), (14, "C −9")] {
+    tab.type("Beat", "{beat}")
+    expect name_tags(tab)[2] == tag
+  }
 }
 
 test "a second click on the last call doesn't land on Next dance" {
