@@ -1,4 +1,4 @@
-import test_tabs { css, role }
+import test_tabs { css, role, wait }
 import ./reading {
   call_out, commentary, dancers, marks, name_tags, ribbon, roster, tally, thought, thoughts,
   open_muted,
@@ -146,6 +146,18 @@ test "resting on a call previews it for everyone, and makes no call" {
     == "translate(50 210) scale(1 0.8) rotate(90)"
   expect tally(tab) == "3 calls, par 4"
   tab.hover("Undo")
+  expect tab.count(css(".preview")) == 0
+}
+
+test "a preview doesn't outlast the buttons, however the dance is finished" {
+  tab = open_muted()
+  call_out(tab, "HHHR")
+  tab.press("z")
+  tab.hover("Hop")
+  expect tab.count(css(".preview")) == 3
+  tab.press(each("right", "y"))
+  wait(1s)
+  tab.click("Next dance")
   expect tab.count(css(".preview")) == 0
 }
 

@@ -95,5 +95,8 @@ fn load(chosen: Piece, calls: [Call]) {
 fn settle() {
   @is_moving = false
   @offered = none
+
+  // Undo and redo can finish a dance too, and take the buttons from under the pointer.
+  if @current.is_finished() { @considered = none }
   show.close()
 }
