@@ -214,6 +214,18 @@ test "a long muddle with a full side still fits a phone" {
   expect not tab.overflows_horizontally(css("html"))
 }
 
+test "on a phone, a dancer who is far behind can be scrolled to, and is under their call" {
+  tab = open_muted()
+  tab.resize(360, 700)
+  call_out(tab, "HRBLRLRLRL")
+  (token, tile) = (css(".ribbon [aria-label='Old Col']"), css(".ribbon li[data-lag='10'] .tile"))
+  expect tab.bounding_box(token).x < 0.0
+  tab.scroll_by(css(".ribbon ol"), -1000.0, 0.0)
+  (dancer, call) = (tab.bounding_box(token), tab.bounding_box(tile))
+  expect 0.0 <= call.x <= dancer.x and dancer.x + dancer.width <= call.x + call.width <= 360.0
+  expect dancer.y >= call.y + call.height
+}
+
 test "a dancer is drawn facing their way, and is animated along the way that they came" {
   tab = open_muted()
   call_out(tab, "H")

@@ -2,9 +2,10 @@
 import random
 import test_tabs { BrowserTab, css }
 import ./reading {
-  call_out, dancers, line, marks, name_tags, names, open_muted, ribbon, roster, thoughts,
+  arrow, call_out, dancers, line, marks, name_tags, names, open_muted, ribbon, roster, thoughts,
 }
 import ./rules/answers { shortest }
+import ./rules/cast
 import ./rules/model { Model, Place, Walker, model_of, place_of }
 import ./rules/programme { Piece }
 
@@ -27,15 +28,21 @@ fn pointed_to(plain: Model, lag: Int) -> Text {
   if at < 0 { "-" } else { "{"{plain.letters}?"[at..at + 1]}" }
 }
 
-fn drawn(place: Place) -> Text {
-  arrow = match (place.dx, place.dy) {
-    (0, -1) => "^"
-    (1, 0) => ">"
-    (0, 1) => "v"
-    else => "<"
-  }
+fn in_words(lag: Int) -> Text {
+  if lag == 0 { "in time" } else { "{lag} behind" }
+}
 
-  "{place.x},{place.y}{arrow}"
+fn degrees(place: Place) -> Int {
+  match (place.dx, place.dy) {
+    (0, -1) => 0
+    (1, 0) => 90
+    (0, 1) => 180
+    else => 270
+  }
+}
+
+fn drawn(place: Place) -> Text {
+  "{place.x},{place.y}{["^", ">", "v", "<"][degrees(place) / 90]}"
 }
 
 fn expected_ribbon(plain: Model) -> List<Text> {
@@ -50,6 +57,10 @@ fn expected_ribbon(plain: Model) -> List<Text> {
 fn check_scene(tab: BrowserTab, plain: Model) {
   expect dancers(tab) == plain.side.map(walker => drawn(walker.place)).join(" ")
   expect ribbon(tab) == expected_ribbon(plain)
+  for lag, label in tab.texts(css(".ribbon li > small")) {
+    expect label == if plain.side.any(walker => walker.lag == lag) { in_words(lag) } else { "" }
+  }
+
   expect name_tags(tab) == List.filled_by(plain.side.size, i => {
     if plain.side[i].lag == 0 { initials[i] } else { "{initials[i]} −{plain.side[i].lag}" }
   })
@@ -75,8 +86,7 @@ fn check_calling(tab: BrowserTab, plain: Model) {
   expect tab.is_visible("Danced in {plain.letters.size} calls") == plain.is_over()
   if plain.is_over() { return }
   expect roster(tab) == plain.side.map(walker => {
-    lag = if walker.lag == 0 { "in time" } else { "{walker.lag} behind" }
-    "{lag}: {names_for(pointed_to(plain, walker.lag)).1}"
+    "{in_words(walker.lag)}: {names_for(pointed_to(plain, walker.lag)).1}"
   })
 
   expect tab.is_visible("{placed_count(plain)} of {plain.side.size} in formation")
@@ -102,6 +112,23 @@ test "each piece is shown as the model dances it, from the first call to the for
     plain = plain.after("{letter}")
     check_calling(tab, plain)
   }
+}
+
+test "each line of the roster, and each mark, says whose it is" {
+  piece = programme.pieces[11]
+  tab = open_piece(piece)
+  for i, mark in piece.figure.marks {
+    label = ".mark[data-who={names[i]}] .label"
+    expect tab.texts(css(label)) == [initials[i]]
+    expect tab.attribute(css("{label} path"), "transform") is some(turn)
+      and turn.ends_with("rotate({degrees(place_of(mark))})")
+  }
+
+  call_out(tab, "HLR")
+  expect tab.texts(css(".roster li strong")) == ["Ada", "Ben", "Old Col", "Dot", "Eli", "Fay"]
+  expect tab.texts(css(".roster .token")) == initials
+  expect [2, 3, 6].map(row => arrow(tab, ".roster li:nth-child({row}) [data-call]"))
+    == ["right", "hop", "left"]
 }
 
 fn scored(walker: Walker) -> Text {
@@ -149,9 +176,15 @@ test "each dancer's preview is the step that they would take" {
     tab.hover(names_for(letter).1)
     expect tab.count(css(".preview")) == plain.side.size
     for i, walker in plain.side {
-      at = "translate({walker.place.x * 100 + 50} {walker.place.y * 84 + 42})"
-      expect tab.attribute(css(".preview[transform^='{at}']"), "data-motion")
-        == motion_of(walker, plain.after(letter).side[i])
+      preview =
+        ".preview[transform^='translate({walker.place.x * 100 + 50} {walker.place.y * 84 + 42})']"
+      next = plain.after(letter).side[i]
+      expect tab.attribute(css(preview), "data-motion") == motion_of(walker, next)
+      if next.place != walker.place {
+        expect arrow(tab, "{preview} [stroke='{cast.member(i).color}']") == names_for(next.did).0
+        expect tab.attribute(css(preview), "transform") is some(turn)
+          and turn.ends_with("rotate({degrees(walker.place)})")
+      }
     }
   }
 }

@@ -41,6 +41,18 @@ pub fn dancers(tab: BrowserTab) -> Text { drawn_poses(tab, ".performer", ".facin
 
 pub fn marks(tab: BrowserTab) -> Text { drawn_poses(tab, ".mark", ".outline") }
 
+// Returns the call that a player would take an arrow for, by where its tip is drawn. That's the
+// end of the first straight stroke of its head.
+pub fn arrow(tab: BrowserTab, path: Str) -> Text {
+  outline = tab.attribute(css(path), "d") else ""
+  tip = outline.split('L').list().get(1) else return "no arrow"
+  match tip.words().list() {
+    ["0", y] => if y.starts_with("-") { "hop" } else { "back" }
+    [x, _] => if x.starts_with("-") { "left" } else { "right" }
+    else => "no arrow"
+  }
+}
+
 pub fn tally(tab: BrowserTab) -> Text { tab.texts(css(".tally > *")).join(", ") }
 
 pub fn roster(tab: BrowserTab) -> List<Text> {
@@ -56,7 +68,7 @@ pub fn ribbon(tab: BrowserTab) -> List<Text> {
       tile = if tab.count(css("{column} [data-call]")) == 0 {
         tab.texts(css("{column} .tile"))[0]
       } else {
-        tab.attribute(css("{column} [data-call]"), "data-call") else ""
+        arrow(tab, "{column} [data-call]")
       }
 
       initials = tab.texts(css("{column} .token")).join("")
@@ -69,7 +81,7 @@ pub fn thought(tab: BrowserTab, name: Str) -> Text {
   bubble = ".performer[data-who={name}] .thought"
   if tab.count(css(bubble)) == 0 { return "none" }
   if tab.count(css("{bubble} .waiting")) == 1 { return "wait" }
-  tab.attribute(css("{bubble} [data-call]"), "data-call") else ""
+  arrow(tab, "{bubble} [data-call]")
 }
 
 // Returns the bubbles and the name tags in the side's order, and not in the order they're drawn.
@@ -91,7 +103,7 @@ pub fn line(tab: BrowserTab, name: Str) -> Text {
       call = if tab.count(css("{note} .rest")) == 1 {
         "-"
       } else {
-        tab.attribute(css("{note} [data-call]"), "data-call") else ""
+        arrow(tab, "{note} [data-call]")
       }
 
       call
