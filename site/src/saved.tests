@@ -18,6 +18,7 @@ test "the whole programme can be danced at par, one piece after another" {
     expect tab.is_visible("Dance {i + 1} of 12") and tab.is_disabled("Undo")
     call_out(tab, answer)
     expect dancers(tab) == marks(tab) and tab.is_visible("Perfect. It can’t be done in fewer.")
+    expect tab.attribute(css(".verdict .rosette"), "aria-label") == "Gold rosette"
     wait(1s)
     tab.click(if i < 11 { "Next dance" } else { "Your rosettes" })
   }
@@ -30,7 +31,8 @@ test "the best finish is kept through a reload, and a worse one doesn't replace 
   tab = open_muted()
   expect card(tab, "shepherds-hey") == "Par 4"
   for (letters, best, prize) in [
-    ("LRHHHR", 6, "Silver"), ("HHHR", 4, "Gold"), ("LRHHHR", 4, "Gold"),
+    ("LLBLLLLRLRRHHR", 14, "Bronze"), ("LRHHHR", 6, "Silver"), ("HHHR", 4, "Gold"),
+    ("LRHHHR", 4, "Gold"),
   ] {
     call_out(tab, letters)
     tab.reload()
@@ -84,6 +86,24 @@ test "two tabs each keep their own dance, and share their rosettes" {
   call_out(one, "R")
   expect card(one, "country-gardens") == "Par 4 · best 4"
   expect card(other, "shepherds-hey") == "Par 4 · best 4"
+}
+
+test "of two tabs that dance the same piece, the shorter finish is kept, whichever ends first" {
+  (quick, slow) = (open_muted(), open_muted())
+  call_out(quick, "HHH")
+  call_out(slow, "LRHHH")
+  for tab in each([quick, slow], [slow, quick]) { call_out(tab, "R") }
+  for tab in [quick, slow] { expect card(tab, "shepherds-hey") == "Par 4 · best 4" }
+}
+
+// A tab can be late to hear of another's save, as when it's in the background.
+test "a shorter finish that this tab hasn't heard of isn't replaced" {
+  tab = open_muted()
+  call_out(tab, "LRHHH")
+  tab.store(:local, "dancers-a-beat-behind", `{"best":{"shepherds-hey":"HHHR"}}`, is_heard: false)
+  call_out(tab, "R")
+  tab.reload()
+  expect card(tab, "shepherds-hey") == "Par 4 · best 4"
 }
 
 test "saved calls that don't finish the dance earn nothing, and can be beaten" {

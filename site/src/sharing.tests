@@ -1,5 +1,5 @@
-import test_tabs { css, wait }
-import ./reading { call_out, dancers, open_muted, tally }
+import test_tabs { css, open_tab, wait }
+import ./reading { call_out, dancers, line, marks, open_muted, tally }
 
 with test_tabs
 
@@ -9,6 +9,34 @@ test "a finished dance can be copied as a link" {
   wait(1s)
   tab.click("Copy link")
   expect (tab.copied() else "").ends_with("/?dance=shepherds-hey&calls=LRHHHR")
+}
+
+test "a copied link gives a friend the same piece, and every step of it" {
+  (title, letters) =
+    each(("Shepherd’s Hey", "LLBLLLLRLRRHHR"), ("Bonny Green Garters", "HLRHLLLHR"))
+  tab = open_muted()
+  tab.click("Dances")
+  tab.click(title)
+  call_out(tab, letters)
+  wait(1s)
+  tab.click("Copy link")
+  friend = open_tab("/?{(tab.copied() else "").cut('?').1 else ""}", browser: "friend")
+  expect friend.is_visible(title)
+    and friend.is_visible("A friend danced this in {letters.size} calls")
+  friend.type("Beat", "{letters.size}")
+  expect dancers(friend) == marks(tab)
+  for name in ["ada", "ben", "col"] { expect line(friend, name) == line(tab, name) }
+}
+
+test "a friend's shorter dance doesn't replace the player's own best" {
+  tab = open_muted()
+  call_out(tab, "LRHHHR")
+  tab.visit("/?dance=shepherds-hey&calls=HHHR")
+  tab.click("Watch")
+  wait(10s)
+  expect tab.is_visible("Beat 4 of 4")
+  tab.click("Dances")
+  expect tab.texts(css("[data-piece=shepherds-hey] small")) == ["Par 4 · best 6"]
 }
 
 test "a friend's dance waits to be watched, and earns no rosette" {
@@ -36,7 +64,12 @@ test "trying a friend's dance starts it afresh, and a reload stays with the play
 
 test "a broken link says so, and leaves the page playable" {
   tab = open_muted(
-    each("/?dance=polka&calls=H", "/?dance=trunkles&calls=HH", "/?dance=trunkles&calls=é")
+    each(
+      "/?dance=polka&calls=H",
+      "/?dance=trunkles&calls=HH",
+      "/?dance=trunkles&calls=é",
+      "/?dance=trunkles",
+    )
   )
   expect tab.is_visible("That link doesn’t hold a finished dance.")
   call_out(tab, "H")
