@@ -51,7 +51,15 @@ pub fn replay(figure: Figure, history: [Call]) -> Dance {
   }
 
   var dance = Dance(figure)
-  for call in history { dance.call(call) }
+  for at, call in history {
+    // The prover can do without this, but only by a long search.
+    invariant dance.figure == figure
+      and dance.history.is_prefix_of(history)
+      and (dance.history.size == at or dance.is_finished())
+
+    dance.call(call)
+  }
+
   prove every other: Dance {
     if other.figure == figure and other.history == history { dance == other }
   } by {
@@ -159,11 +167,7 @@ pub proof fn adds_the_previewed_beat(earlier: Dance, call: Call, later: Dance) {
 
   claim later.beats == earlier.beats + [earlier.preview(call)]
 
-  spec count = earlier.beats.size
-  has_the_same_past(earlier, later, count)
-  prove side_after(later.figure, later.beats, count) == earlier.dancers
-  prove later.history[..count + 1] == earlier.history + [call]
-  prove later.beats[count] == earlier.preview(call)
+  has_the_same_past(earlier, later, earlier.beats.size)
 }
 
 // A dance can't stop short of another with the same calls, as that would go on past the formation.
@@ -176,20 +180,14 @@ proof fn is_all_of(earlier: Dance, later: Dance) {
   spec count = earlier.beats.size
   has_the_same_past(earlier, later, count)
   prove side_after(later.figure, later.beats, count) == earlier.dancers
-  prove count == later.beats.size
 }
 
+// The same calls give the same beats, since each beat follows from the one before.
 proof fn has_the_same_past(earlier: Dance, later: Dance, count: Int) {
   require later.figure == earlier.figure and earlier.history.is_prefix_of(later.history)
   require 0 <= count <= earlier.beats.size
 
   claim later.beats[..count] == earlier.beats[..count]
 
-  if count > 0 {
-    has_the_same_past(earlier, later, count - 1)
-    prove later.history[..count] == earlier.history[..count]
-    prove side_after(later.figure, later.beats, count - 1)
-      == side_after(earlier.figure, earlier.beats, count - 1)
-    prove later.beats[count - 1] == earlier.beats[count - 1]
-  }
+  if count > 0 { has_the_same_past(earlier, later, count - 1) }
 }
