@@ -15,7 +15,7 @@ It's written in Stet, whose pages are experimental. It has only been tried in Ch
 
 Call with the four buttons or the arrow keys, and rest the pointer on a button to preview it. The
 ribbon under the green has the calls so far, with each dancer under the one that they'll do next.
-Z undoes, Y redoes, R starts again and H gives a hint.
+Z undoes, as far as 1,000 steps, Y redoes, R starts again and H gives a hint.
 
 There are twelve dances, for three to six dancers. Par is the fewest calls possible, and earns a gold
 rosette. Up to three more earns silver, and any other finish bronze. The browser keeps your best
@@ -46,27 +46,56 @@ Decided here, where the brief is silent:
 
 ## What's proved, and what's tested
 
-These are proved for any side, green and history, by the claims in site/src/rules/beat.stet and
-dance.stet. The proofs cover calls that return, and don't rule out a panic.
+These are proved for any side, green and history, by the claims in site/src/rules.
 
-- The call that a dancer performs is the one that their lag points to, and is the cue that the rules
-  gave for them before the beat.
+A beat (green.stet, calls.stet, bumps.stet and beat.stet):
+
+- The call that a dancer performs is the one that their lag points to, however long that lag is.
+- Unless it's a bump, a hop goes one spot forward or back, or stays put if that spot is off the green
+  or has an obstacle. A turn is a quarter turn the way that was called.
 - Dancers who aim for the same spot stay put. Nobody shares a spot, passes through another dancer,
   leaves the green or stands on an obstacle.
 - A dancer only bumps if another aims for the same spot, or is held on it by a bump of their own.
+  Bumps can't be each other's only cause, so a file or a ring with a clear way all go.
 - A lag changes only by a bump, which adds one, or by a clash, which makes it 0. Just those who end a
   beat face to face clash.
+
+A dance (dance.stet and figure.stet):
+
+- Every beat follows by those rules from the start and the calls up to then. A replay makes all the
+  calls that it's given, in order, as far as the formation. Rewinding gives the dance as it stood.
+- The cue for a lag is the call that a dancer with that lag does next, and the preview of a call is
+  the beat that the call brings.
 - A dance is finished just when every dancer's spot and facing match their mark, and it then takes no
-  more calls.
+  more calls. The count of dancers in formation, and each one's trail, are those of the dance.
 
-These are only tested:
+Saves and links (calls.stet and progress.stet):
 
-- Which way each hop and turn goes, and that a ring of four dancers can go round without a bump.
-- That every dance can be finished at par and in no fewer calls, and that hints lead to a finish.
-- All that the page shows: the green, the ribbon, the roster, the commentary, the preview, the
-  performance and its score. Page tests read these back, and compare them with answers worked by hand.
-- Undo, the keyboard, saving and links. A saved or linked dance is replayed every time that it's read,
-  and is ignored unless it finishes.
+- Written calls read back as the same calls, and text with any other character is refused.
+- Every finish of a piece is accepted when it's read back, and comes back beat for beat. Nothing is
+  accepted unless its calls finish that piece.
+- Recording a finish keeps the shorter of it and the best so far, or the earlier if they tie. So it
+  never loses a best or makes one worse, and it leaves the other pieces' bests alone.
+
+Replaying, previewing and reading a finish from any text are proved to end without a panic, unless
+memory runs out. The other proofs cover calls that return.
+
+Two things are checked at run time, and panic if they're false: that a dance which is being recorded
+is a finish of its piece, and that a dance is only rewound to a beat that it has.
+
+The proofs stop at rules/. They don't say that the page passes the rules the right calls, draws what
+they return, or saves only by recording. So these are only tested:
+
+- All that the page shows. The green, the name tags, the bubbles, the ribbon, the roster, the preview,
+  the performance and its score are read back, and compared with answers worked by hand and with a
+  plain model of the rules, in rules/model.tests. The longest lag that's read back is 123. The
+  commentary and the rosettes are compared only with answers worked by hand.
+- That the dances' drawings are read rightly, and that each can be finished at par and in no fewer
+  calls. For that, the model tries every shorter history.
+- That hints lead to a finish.
+- Undo, the keyboard, the browser's storage, and making and following a link. That includes two tabs
+  that finish the same dance. A browser has no lock on its storage, so if two tabs save within a few
+  milliseconds, one save may still be lost.
 
 The animations were checked by eye. A test plays the sound without an error, but nobody has listened
 to it.
@@ -82,6 +111,7 @@ to it.
 | panels/ | The controls and dialogs round it |
 
 To add a dance, draw it in rules/programme.stet, and put a shortest answer in rules/answers.tests.
+To change a rule, change rules/model.tests too, but don't have it call the real rules.
 
 The page uses Stet's look, icons, dialog, toasts, shortcuts and extra/undo. It leaves extra/data_table,
 since the score is a drawing and the roster a short list in a fixed order, with nothing to sort or
