@@ -137,7 +137,15 @@ pub fn Dance.rewound_to(self, beats: Int) -> Dance {
   claim result.figure == @figure and result.history == @history[..beats]
   claim result.beats == @beats[..beats] and result.dancers == side_after(@figure, @beats, beats)
 
-  replay(@figure, @history[..beats])
+  rewound = replay(@figure, @history[..beats])
+
+  // The replay goes as this dance did, so it can't reach the formation early.
+  prove rewound.history.is_prefix_of(@history)
+  proof has_the_same_past(rewound, self, rewound.beats.size)
+  prove side_after(@figure, @beats, rewound.beats.size) == rewound.dancers
+  prove rewound.beats.size == beats
+
+  rewound
 }
 
 // Returns how many dancers are on their marks, and facing the right way.
