@@ -228,8 +228,9 @@ fn play_at_random(piece: Piece, seed: Int) -> Int {
 
 test "the page agrees with the model through calls, undo, redo and starting again" {
   set_time_limit(120s)
-  lags = List.filled_by(programme.pieces.size, i => play_at_random(programme.pieces[i], i))
+  index = each(0..programme.pieces.size)
+  longest_lag = play_at_random(programme.pieces[index], index)
 
-  // The seeds are fixed, and this says that they still reach what the test is for.
-  expect lags.count(lag => lag > 5) >= 3
+  // The seeds are fixed, and this says that the last three still reach what the test is for.
+  expect index < 9 or longest_lag > 5
 }
