@@ -11,6 +11,22 @@ test "a finished dance can be copied as a link" {
   expect (tab.copied() else "").ends_with("/?dance=shepherds-hey&calls=LRHHHR")
 }
 
+// Returns where a pasted link leads on its site. A friend's browser can't follow one that has none.
+fn path_on_site(link: Str) -> Text {
+  (scheme, rest) = link.cut_text("://")
+  (host, path) = (rest else "").cut('/')
+  expect scheme is "http" | "https" and not host.is_empty()
+  "/{path else ""}"
+}
+
+test "a copied link names the site, and has nothing left over from the player's own address" {
+  tab = open_muted(each("/", "/?from=newsletter", "/#top"))
+  call_out(tab, "HHHR")
+  wait(1s)
+  tab.click("Copy link")
+  expect path_on_site(tab.copied() else "") == "/?dance=shepherds-hey&calls=HHHR"
+}
+
 test "a copied link gives a friend the same piece, and every step of it" {
   (title, letters) =
     each(("Shepherd’s Hey", "LLBLLLLRLRRHHR"), ("Bonny Green Garters", "HLRHLLLHR"))
@@ -20,7 +36,7 @@ test "a copied link gives a friend the same piece, and every step of it" {
   call_out(tab, letters)
   wait(1s)
   tab.click("Copy link")
-  friend = open_tab("/?{(tab.copied() else "").cut('?').1 else ""}", browser: "friend")
+  friend = open_tab(path_on_site(tab.copied() else ""), browser: "friend")
   expect friend.is_visible(title)
     and friend.is_visible("A friend danced this in {letters.size} calls")
   friend.type("Beat", "{letters.size}")
