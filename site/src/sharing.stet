@@ -1,4 +1,5 @@
 // Links that carry a finished dance, as in ?dance=trunkles&calls=HHLHHL.
+import browser
 import router
 import widgets/toasts
 import ./game
@@ -9,7 +10,7 @@ import ./rules/progress
 pub action copy_link() {
   skip if running
 
-  page = Window.address().cut('#').0.cut('?').0
+  page = window.origin + Window.address().cut('#').0.cut('?').0
   link = "{page}?dance={game.piece.id}&calls={calls.write(game.current.history)}"
   if await Clipboard.write(link) {
     toasts.show("Link copied. A friend can watch your dance, or try to match it.", kind: :success)
