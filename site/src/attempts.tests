@@ -1,6 +1,11 @@
 // A dance that's half called is the player's work, and only they may take its calls away.
-import test_tabs { BrowserTab, wait }
+import random
+import test_tabs { BrowserTab, css, wait }
 import ./reading { call_out, dancers, open_muted, tally }
+import ./rules/answers { called, shortest }
+import ./rules/calls { Call }
+import ./rules/model { model_of }
+import ./rules/programme
 
 with test_tabs
 
@@ -40,4 +45,112 @@ test "a dance that's started from watching its best is the one that a reload com
   call_out(tab, "H")
   tab.reload()
   expect tab.is_visible("Dance 1 of 12") and tally(tab) == "1 call, par 4"
+}
+
+// With only two pieces, the player often comes back to one that they left.
+type Which = first | second
+
+type Move =
+  | call(Call)
+  | undo
+  | start_again
+  | choose(Which)
+  | watch_best(Which)
+  | follow_link(Which)
+  | reload
+
+fn draw_moves(seed: Int) -> List<Move> {
+  var rng = random.new(seed), moves = List<Move>()
+  for _ in 0..24 {
+    which = Which.all[rng.below(2)]
+    moves.push(match rng.below(12) {
+      0 | 1 => :undo
+      2 => :start_again
+      3 | 4 => :choose(which)
+      5 => :watch_best(which)
+      6 => :follow_link(which)
+      7 => :reload
+      else => :call(Call.all[rng.below(4)])
+    })
+  }
+
+  moves
+}
+
+// What the player has called in each piece, and what Undo would go back through in this one.
+type Player {
+  letters: List<Text> = ["", ""],
+  at: Which = :first,
+  past: List<Text> = [],
+  watched: Which? = none,
+}
+
+fn Player.has_finished(self) -> Bool {
+  model_of(programme.pieces[Int(@at)].figure, @letters[Int(@at)]).is_over()
+}
+
+fn Player.come_to(edit self, which: Which) {
+  @at = which
+  @watched = none
+  if @has_finished() { @letters[Int(which)] = "" }
+  letters = @letters[Int(which)]
+  @past = List.filled_by(letters.size, count => "{letters[..count]}")
+}
+
+fn Player.change_to(edit self, letters: Str) {
+  if letters != @letters[Int(@at)] { @past.push(replace(edit @letters[Int(@at)], letters)) }
+}
+
+fn Player.make(edit self, move: Move) {
+  match move {
+    :call(call) => if @watched is none and not @has_finished() {
+      @change_to(@letters[Int(@at)] + call.letter)
+    }
+    :undo => if @watched is none and @past.pop() is some(earlier) { @letters[Int(@at)] = earlier }
+    :start_again => {
+      if @watched is some(which) { @come_to(which) }
+      @change_to("")
+    }
+    :choose(which) => if which != @at or @watched is not none or @has_finished() { @come_to(which) }
+    :watch_best(which) | :follow_link(which) => @watched = which
+    :reload => @come_to(@at)
+  }
+}
+
+fn make_in(tab: BrowserTab, move: Move) {
+  match move {
+    :call(call) => tab.press(["up", "down", "left", "right"][Int(call)])
+    :undo => tab.press("z")
+    :start_again => tab.press("r")
+    :choose(which) => choose(tab, programme.pieces[Int(which)].title)
+    :watch_best(which) => choose(tab, "Watch your best {programme.pieces[Int(which)].title}")
+    :follow_link(which) =>
+      tab.visit("/?dance={programme.pieces[Int(which)].id}&calls={shortest[Int(which)]}")
+    :reload => tab.reload()
+  }
+}
+
+test "wherever the player goes, each piece keeps its calls, and they can be undone" {
+  set_time_limit(120s)
+  seed = each(0..10)
+  tab = open_muted()
+  tab.store(
+    :local,
+    "dancers-a-beat-behind",
+    `{"best":{"shepherds-hey":"HHHR","country-gardens":"HLHL"}}`,
+  )
+
+  // The player starts at a finish or one call from it, and ends by going back to both pieces.
+  opening = called(if seed % 2 == 0 { "HHH" } else { "HHHR" }).map(call => Move.call(call))
+  closing: List<Move> = [:choose(:second), :undo, :choose(:first), :undo]
+  var player = Player {}
+  for move in opening + draw_moves(seed) + closing {
+    make_in(tab, move)
+    player.make(move)
+    expect tab.is_visible("Dance {Int(player.watched else player.at) + 1} of 12")
+    if player.watched is none {
+      expect tab.texts(css(".ribbon .sr-only")).reversed()
+        == called(player.letters[Int(player.at)]).map(call => "{call.label}")
+    }
+  }
 }
