@@ -19,8 +19,9 @@ Z undoes, as far as 1,000 steps, Y redoes, R starts again and H gives a hint.
 
 There are twelve dances, for three to six dancers. Par is the fewest calls possible, and earns a gold
 rosette. Up to three more earns silver, and any other finish bronze. The browser keeps your best
-finish of each dance, but not one that's half called. "Copy link" gives a friend your dance to watch
-or to match, and earns them no rosette.
+finish of each dance. One that's half called waits for you until you close the tab, even if you
+reload, watch a best or go to another dance. "Copy link" gives a friend your dance to watch or to
+match, and earns them no rosette.
 
 ## The rules
 
@@ -69,19 +70,22 @@ A dance (dance.stet and figure.stet):
 - A dance is finished just when every dancer's spot and facing match their mark, and it then takes no
   more calls. The count of dancers in formation, and each one's trail, are those of the dance.
 
-Saves and links (calls.stet and progress.stet):
+Saves and links (calls.stet, progress.stet and attempts.stet):
 
 - Written calls read back as the same calls, and text with any other character is refused.
 - Every finish of a piece is accepted when it's read back, and comes back beat for beat. Nothing is
   accepted unless its calls finish that piece.
 - Recording a finish keeps the shorter of it and the best so far, or the earlier if they tie. So it
   never loses a best or makes one worse, and it leaves the other pieces' bests alone.
+- A half-called dance that's been kept comes back with the same calls, and a finished one starts
+  afresh. Keeping one leaves the other pieces' calls alone.
 
 Replaying, previewing and reading a finish from any text are proved to end without a panic, unless
 memory runs out. The other proofs cover calls that return.
 
-Two things are checked at run time, and panic if they're false: that a dance which is being recorded
-is a finish of its piece, and that a dance is only rewound to a beat that it has.
+The proofs rely on three checks at run time, which panic if they fail: that a dance which is being
+recorded is a finish of its piece, that one which is being kept belongs to its piece, and that a
+dance is only rewound to a beat that it has.
 
 The proofs stop at rules/. They don't say that the page passes the rules the right calls, draws what
 they return, or saves only by recording. So these are only tested:
@@ -93,6 +97,7 @@ they return, or saves only by recording. So these are only tested:
 - That the dances' drawings are read rightly, and that each can be finished at par and in no fewer
   calls. For that, the model tries every shorter history.
 - That hints lead to a finish.
+- That the page keeps a half-called dance after every change, and brings it back on every return.
 - Undo, the keyboard, the browser's storage, and making and following a link. That includes two tabs
   that finish the same dance. A browser has no lock on its storage, so if two tabs save within a few
   milliseconds, one save may still be lost.

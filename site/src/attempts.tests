@@ -154,3 +154,47 @@ test "wherever the player goes, each piece keeps its calls, and they can be undo
     }
   }
 }
+
+test "starting again from a best or a link can be undone, back to the player's own calls" {
+  tab = halfway_to_gold()
+  if each(true, false) {
+    choose(tab, "Watch your best Shepherd’s Hey")
+    wait(1s)
+    tab.click("Start again")
+  } else {
+    tab.visit("/?dance=shepherds-hey&calls=HHHR")
+    tab.click("Try it yourself")
+  }
+
+  expect tally(tab) == "0 calls, par 4"
+  tab.press("z")
+  expect tally(tab) == "3 calls, par 4"
+}
+
+test "each tab comes back to its own calls" {
+  (one, other) = (open_muted(), open_muted())
+  call_out(one, "HH")
+  call_out(other, "L")
+  for tab in [one, other] { tab.reload() }
+  expect tally(one) == "2 calls, par 4" and tally(other) == "1 call, par 4"
+}
+
+test "with storage full, each piece keeps its calls while the page is open" {
+  tab = open_muted()
+  tab.set_storage_full(true)
+  call_out(tab, "HH")
+  choose(tab, "Trunkles")
+  call_out(tab, "L")
+  choose(tab, "Shepherd’s Hey")
+  expect tally(tab) == "2 calls, par 4"
+}
+
+test "a saved attempt that can't be read starts afresh" {
+  tab = open_muted()
+  text = each(`{"letters":{"shepherds-hey":"H?"}}`, "nonsense")
+  tab.store(:session, "dancers-a-beat-behind.attempts", text)
+  tab.reload()
+  call_out(tab, "H")
+  tab.reload()
+  expect tally(tab) == "1 call, par 4"
+}

@@ -14,12 +14,17 @@ const applause = 1800ms
 pub var piece: Piece = saved.latest_piece()
 
 // The calls are all that's stored. Every position and lag is worked out from them.
-var history: List<Call> = []
-var changes = undo.History<List<Call>>.new()
+var history = saved.attempt(@piece)
+var changes = one_at_a_time(@history)
+
+// Only an attempt can be changed. The other two are watched, and leave the attempt as it was.
+type Source = attempt | best | link
+var source = Source.attempt
 
 pub live current = dance.replay(@piece.figure, @history)
 pub live can_undo = @changes.can_undo()
 pub live can_redo = @changes.can_redo()
+pub live is_from_link = @source == :link
 
 // This is true when the latest change was a call, which is then animated.
 pub var is_moving = false
@@ -30,12 +35,10 @@ pub var considered: Call? = none
 // A hint lasts until the dance changes.
 pub var offered: Hint? = none
 
-// This is true while the dance is one that came in a link, and isn't the player's own.
-pub var is_from_link = false
-
 pub fn call(step: Call) {
   if @current.is_finished() { return }
   @changes.change(edit @history, it => it.push(step))
+  saved.keep_attempt(@piece, @current)
   @is_moving = true
   @offered = none
   sound.play_latest_beat(@current)
@@ -52,43 +55,57 @@ pub fn consider(step: Call?) { @considered = step }
 pub fn ask_for_hint() { @offered = hint.for_dance(@current, @piece.par) }
 
 pub fn take_back() {
-  if @changes.undo(edit @history) { settle() }
+  if @changes.undo(edit @history) { keep_correction() }
 }
 
 pub fn redo() {
-  if @changes.redo(edit @history) { settle() }
+  if @changes.redo(edit @history) { keep_correction() }
 }
 
 pub fn start_again() {
-  if @is_from_link { return open(@piece) }
+  if @source != :attempt { open(@piece) }
   @changes.change(edit @history, it => it.clear())
-  settle()
+  keep_correction()
 }
 
-// Choosing the piece that's already under way leaves its calls alone.
+// Goes on from where the player left the piece. If it's under way, its undo and redo stay too.
 pub fn open(chosen: Piece) {
-  if chosen.id != @piece.id or @current.is_finished() { load(chosen, []) }
+  if chosen.id != @piece.id or @current.is_finished() {
+    load(chosen, saved.attempt(chosen), :attempt)
+  }
+
   saved.note_visit(chosen)
 }
 
 // Performs a dance that was finished earlier.
 pub fn watch(chosen: Piece, calls: [Call]) {
-  load(chosen, calls)
+  load(chosen, calls, :best)
   show.play(0s)
 }
 
 // Someone else's dance waits at the start, so that it isn't given away to one who'd rather try it.
 pub fn receive(chosen: Piece, calls: [Call]) {
-  load(chosen, calls)
-  @is_from_link = true
+  load(chosen, calls, :link)
   show.seek(0)
 }
 
-fn load(chosen: Piece, calls: [Call]) {
+fn load(chosen: Piece, calls: [Call], from: Source) {
   @piece = chosen
   @history = calls
-  @changes.clear()
-  @is_from_link = false
+  @changes = one_at_a_time(if from == :attempt { calls } else { [] })
+  @source = from
+  settle()
+}
+
+// A hint may say to undo any of the calls, including those from before the player left the piece.
+fn one_at_a_time(calls: [Call]) -> undo.History<List<Call>> {
+  var steps = undo.History<List<Call>>.new()
+  for count in 0..calls.size { steps.record(calls[..count]) }
+  steps
+}
+
+fn keep_correction() {
+  saved.keep_attempt(@piece, @current)
   settle()
 }
 

@@ -1,10 +1,16 @@
-// The player's progress, which the browser keeps and shares between tabs.
+// What the browser keeps: the player's progress, which tabs share, and this tab's own attempts.
 import storage
+import ./rules/attempts { Attempts }
+import ./rules/calls { Call }
 import ./rules/dance { Dance }
 import ./rules/programme { Piece }
 import ./rules/progress { Progress }
 
 live slot = storage.slot("dancers-a-beat-behind", Progress {})
+
+// This is saved at every call, which is too often for a notice if storage is full.
+live attempts =
+  storage.slot("dancers-a-beat-behind.attempts", Attempts {}, area: :session, shows_notice: false)
 
 pub fn latest_piece() -> Piece {
   programme.find(@slot.value.latest_piece) else programme.pieces[0]
@@ -15,3 +21,7 @@ pub fn best_dance(piece: Piece) -> Dance? { @slot.value.best_dance(piece) }
 pub fn note_visit(piece: Piece) { @slot.change(it => it.latest_piece = copy piece.id) }
 
 pub fn record(piece: Piece, danced: Dance) { @slot.change(it => it.record(piece, danced)) }
+
+pub fn attempt(piece: Piece) -> List<Call> { @attempts.value.resume(piece) }
+
+pub fn keep_attempt(piece: Piece, danced: Dance) { @attempts.change(it => it.keep(piece, danced)) }
