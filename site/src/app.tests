@@ -1,4 +1,4 @@
-import test_tabs { css, role, wait }
+import test_tabs { becomes_true, css, role, wait }
 import ./reading {
   call_out, commentary, dancers, marks, name_tags, ribbon, roster, tally, thought, thoughts,
   open_muted,
@@ -240,4 +240,15 @@ test "a hop back against the edge is previewed behind the dancer" {
   tab.hover("Hop back")
   expect tab.attribute(css(".preview[data-motion=hops_in_place]"), "transform")
     == "translate(50 294) scale(1 0.8) rotate(270)"
+}
+
+test "the keyboard can scroll the ribbon to a dancer who is far behind, and makes no call" {
+  tab = open_muted()
+  call_out(tab, "HRB" + "LR".repeat(5))
+  token = css(".ribbon [aria-label='Old Col']")
+  edge = tab.bounding_box(css(".ribbon ol")).x
+  expect tab.bounding_box(token).x < edge
+  for _ in 0..8 { tab.press_in(css(".ribbon ol"), "left") }
+  expect tally(tab) == "13 calls, par 4"
+  expect becomes_true(2s, () => tab.bounding_box(token).x >= edge)
 }
