@@ -1,4 +1,4 @@
-import test_tabs { becomes_true, css, role, wait }
+import test_tabs { BrowserTab, becomes_true, css, role, wait }
 import ./reading {
   call_out, commentary, dancers, marks, name_tags, ribbon, roster, tally, thought, thoughts,
   open_muted,
@@ -251,4 +251,39 @@ test "the keyboard can scroll the ribbon to a dancer who is far behind, and make
   for _ in 0..8 { tab.press_in(css(".ribbon ol"), "left") }
   expect tally(tab) == "13 calls, par 4"
   expect becomes_true(2s, () => tab.bounding_box(token).x >= edge)
+}
+
+// Returns how far across the focused element's contents are, once any scrolling has come to rest.
+fn scrolled_to(tab: BrowserTab) -> F64 {
+  wait(500ms)
+  tab.bounding_box(css(":focus > :first-child")).x
+}
+
+test "the arrow keys scroll whatever has the focus and is too wide, and leave the dance alone" {
+  set_time_limit(120s)
+  (letters, wide_count) = each(("LRLRLLBLLLLRLRRHH", 1), ("LRLRLLBLLLLRLRRHHR", 2))
+  tab = open_muted()
+  tab.resize(each(360, 1280), 800)
+  call_out(tab, letters)
+
+  // A performance that's still going would move the ribbon by itself.
+  wait(20s)
+  before = tally(tab)
+  var found = Set<Text>()
+  tab.focus("Dances")
+  for _ in 0..12 {
+    tab.press("tab")
+    if tab.count(css(":focus")) == 0 or not tab.overflows_horizontally(css(":focus")) { continue }
+    found.add(tab.name_of(css(":focus")))
+    var places = Set<Int>()
+    for key in ["left", "right", "left"] {
+      tab.press(key)
+      places.add(scrolled_to(tab).to_int_clamped(-9999, 9999))
+      expect tally(tab) == before
+    }
+
+    expect places.size > 1
+  }
+
+  expect found.size == wide_count
 }
