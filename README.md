@@ -14,8 +14,9 @@ It's written in Stet, whose pages are experimental. It has only been tried in Ch
 ## Playing
 
 Call with the four buttons or the arrow keys, and rest the pointer on a button to preview it. The
-ribbon under the green has the calls so far, with each dancer under the one that they'll do next.
-Z undoes, as far as 1,000 steps, Y redoes, R starts again and H gives a hint.
+ribbon under the green has the calls so far, with each dancer under the one that they'll do next. If
+you Tab to it, the left and right arrows scroll it. Z undoes, as far as 1,000 steps, Y redoes, R
+starts again and H gives a hint.
 
 There are twelve dances, for three to six dancers. Par is the fewest calls possible, and earns a gold
 rosette. Up to three more earns silver, and any other finish bronze. The browser keeps your best

@@ -287,3 +287,12 @@ test "the arrow keys scroll whatever has the focus and is too wide, and leave th
 
   expect found.size == wide_count
 }
+
+test "after a click on the ribbon, the arrow keys still call" {
+  tab = open_muted()
+  tab.point_at(css(".ribbon .tile.next"), 5.0, 5.0)
+  tab.pointer_down()
+  tab.pointer_up()
+  for key in ["left", "right"] { tab.press(key) }
+  expect tally(tab) == "2 calls, par 4"
+}

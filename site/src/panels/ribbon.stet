@@ -13,7 +13,16 @@ pub view Ribbon(dance: Dance) {
       <strong>"The calls so far"</strong>
       "Each dancer stands under the call that they’ll do next."
     </p>
-    <ol aria-label="The calls, latest first" tabindex="0">
+
+    // While this has the focus, left and right scroll it in place of calling a turn. Only Tab gives
+    // it the focus, so that a stray click doesn't take those keys from the caller.
+    <ol
+      aria-label="The calls, latest first"
+      tabindex="0"
+      on.keydown.left={event.stop_propagation()}
+      on.keydown.right={event.stop_propagation()}
+      on.mousedown={event.prevent_default()}
+    >
       for lag in 0..=max(dance.history.size, longest_lag) { <Column dance={dance} lag={lag}/> }
     </ol>
   </div>
