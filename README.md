@@ -11,6 +11,19 @@ It's written in Stet, whose pages are experimental. It has only been tried in Ch
     stet test           # runs the tests, some of them in Chromium
     stet release        # writes the site to site/dist
 
+## Questions for the owner
+
+The brief doesn't settle these.
+
+- Should a half-called dance outlast its tab? Closing the tab loses it. Keeping it for good would
+  mean choosing between two tabs' calls for the same dance.
+- Should a friend's dance stay to be watched? After "Try it yourself" or a reload, the player has to
+  open the link again.
+- Should the keyboard and a touch screen have a preview? Today they make the call and undo it.
+- Should the score follow the performance? Past about twelve beats it has to be scrolled by hand.
+- Should Undo have no limit? After 1,000 calls a hint can ask for more undos than there are, and the
+  player has to start again.
+
 ## Playing
 
 Call with the four buttons or the arrow keys, and rest the pointer on a button to preview it. The
@@ -22,7 +35,8 @@ There are twelve dances, for three to six dancers. Par is the fewest calls possi
 rosette. Up to three more earns silver, and any other finish bronze. The browser keeps your best
 finish of each dance. One that's half called waits for you until you close the tab, even if you
 reload, watch a best or go to another dance. "Copy link" gives a friend your dance to watch or to
-match, and earns them no rosette.
+match, and earns them no rosette. Starting again from a best or a link can be undone, back to your
+own calls.
 
 ## The rules
 
