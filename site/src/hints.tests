@@ -1,4 +1,5 @@
 // Whatever a hint says to do, the player can do it.
+import random
 import test_tabs { BrowserTab }
 import ./reading { call_out, commentary, open_muted, tally }
 
@@ -27,4 +28,47 @@ test "a hint says to start again when Undo can't go back far enough" {
   call_out(tab, "L")
   tab.click("Hint")
   expect commentary(tab) == "Undo 1 call to get back on course for par."
+}
+
+fn calls_made(tab: BrowserTab) -> Int {
+  tally(tab).cut(' ').0.replace(",", "").to_int() else panic("the tally has no count")
+}
+
+// Does what the hint says with the page's own controls, and checks that they did all of it.
+fn obey_hint(tab: BrowserTab) {
+  tab.press("h")
+  (hint, before) = (commentary(tab), calls_made(tab))
+  match hint.words().list() {
+    ["Undo", written, ..] => {
+      count = written.replace(",", "").to_int() else panic("the hint has no count")
+      for _ in 0..count { tab.press("z") }
+      expect calls_made(tab) == before - count
+    }
+    ["Start", "again", ..] => {
+      tab.click("Start again")
+      expect calls_made(tab) == 0
+    }
+    else => {
+      tab.click((hint.cut_text("“").1 else "").cut_text("”").0)
+      expect calls_made(tab) == before + 1
+    }
+  }
+}
+
+// A thousand undos take minutes here, so rules/hint.tests tries the edge with a smaller limit.
+test "every hint can be obeyed and leads to a finish, in a short muddle or one past Undo's limit" {
+  set_time_limit(240s)
+  seed = each(0..6)
+  var rng = random.new(seed)
+  length = rng.below(12) + (if seed < 4 { 0 } else { 1001 })
+  tab = resumed("HH"[..rng.below(3)] + "L".repeat(length))
+  for _ in 0..6 {
+    for key in ["left", "z", "z z", "y", "r z"][rng.below(5)].words() { tab.press(key) }
+  }
+
+  for _ in 0..5 {
+    if tab.is_visible("Hint") { obey_hint(tab) }
+  }
+
+  expect tab.is_visible("Danced in {calls_made(tab)} calls")
 }

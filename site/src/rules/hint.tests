@@ -1,3 +1,4 @@
+import extra/undo
 import ./answers { called }
 import ./dance
 import ./programme
@@ -24,4 +25,29 @@ test "following the hints finishes a piece from any muddle" (muddle: List<Call>)
   }
 
   expect danced.is_finished()
+}
+
+type Move = call(Call) | undo | redo | start_again
+type Limit = Int where 1 <= it <= 8
+
+// Calls, undos, redos and fresh starts each change how far Undo can go, and not all by the same.
+test "Undo can do all that a hint asks of it" (moves: List<Move>, limit: Limit) {
+  piece = programme.pieces[0]
+  var history = List<Call>(), changes = undo.History<List<Call>>.new(limit)
+  for move in moves {
+    match move {
+      :call(call) => changes.change(edit history, it => it.push(call))
+      :undo => changes.undo(edit history)
+      :redo => changes.redo(edit history)
+      :start_again => changes.change(edit history, it => it.clear())
+    }
+
+    if dance.replay(piece.figure, history).is_finished() { return }
+  }
+
+  danced = dance.replay(piece.figure, history)
+  if for_dance(danced, piece.par) is some(:take_back(count)) {
+    for _ in 0..count { expect changes.undo(edit history) }
+    expect history == danced.history[..danced.history.size - count]
+  }
 }
