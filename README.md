@@ -21,15 +21,13 @@ The brief doesn't settle these.
   open the link again.
 - Should the keyboard and a touch screen have a preview? Today they make the call and undo it.
 - Should the score follow the performance? Past about twelve beats it has to be scrolled by hand.
-- Should Undo have no limit? After 1,000 calls a hint can ask for more undos than there are, and the
-  player has to start again.
 
 ## Playing
 
 Call with the four buttons or the arrow keys, and rest the pointer on a button to preview it. The
 ribbon under the green has the calls so far, with each dancer under the one that they'll do next. If
 you Tab to it, the left and right arrows scroll it. Z undoes, as far as 1,000 steps, Y redoes, R
-starts again and H gives a hint.
+starts again and H gives a hint. A hint that would need more undos than are left says to start again.
 
 There are twelve dances, for three to six dancers. Par is the fewest calls possible, and earns a gold
 rosette. Up to three more earns silver, and any other finish bronze. The browser keeps your best
@@ -95,6 +93,11 @@ Saves and links (calls.stet, progress.stet and attempts.stet):
 - A half-called dance that's been kept comes back with the same calls, and a finished one starts
   afresh. Keeping one leaves the other pieces' calls alone.
 
+Hints (hint.stet):
+
+- Given how many undos are left, a hint never asks for more than that, or for more than there are
+  calls. It only says to start again if Undo couldn't take back every call.
+
 Replaying, previewing and reading a finish from any text are proved to end without a panic, unless
 memory runs out. The other proofs cover calls that return.
 
@@ -111,7 +114,7 @@ they return, or saves only by recording. So these are only tested:
   commentary and the rosettes are compared only with answers worked by hand.
 - That the dances' drawings are read rightly, and that each can be finished at par and in no fewer
   calls. For that, the model tries every shorter history.
-- That hints lead to a finish.
+- That hints lead to a finish, and that the undos which are left are counted rightly.
 - That the page keeps a half-called dance after every change, and brings it back on every return.
 - Undo, the keyboard, the browser's storage, and making and following a link. That includes two tabs
   that finish the same dance. A browser has no lock on its storage, so if two tabs save within a few

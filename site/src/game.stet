@@ -52,7 +52,7 @@ pub fn call(step: Call) {
 
 pub fn consider(step: Call?) { @considered = step }
 
-pub fn ask_for_hint() { @offered = hint.for_dance(@current, @piece.par) }
+pub fn ask_for_hint() { @offered = hint.for_dance(@current, @piece.par, hint.undos_in(@changes)) }
 
 pub fn take_back() {
   if @changes.undo(edit @history) { keep_correction() }

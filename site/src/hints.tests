@@ -30,6 +30,23 @@ test "a hint says to start again when Undo can't go back far enough" {
   expect commentary(tab) == "Undo 1 call to get back on course for par."
 }
 
+test "a hint goes by the undos that are left, and not by the number of calls" {
+  set_time_limit(120s)
+
+  // With only left turns, the side would have come full circle and be four calls from a finish.
+  thousand = "R" + "L".repeat(999)
+  (letters, keys, advice) = each(
+    (thousand, "", "Undo 1,000 calls"),
+    (thousand, "left z", "Start again"),
+    (thousand, "r z", "Start again"),
+    ("HH" + thousand, "z y", "Undo 1,000 calls"),
+    (thousand + "LLL", "z z z", "Start again"),
+  )
+  tab = resumed(letters)
+  for key in "{keys} h".words() { tab.press(key) }
+  expect commentary(tab) == "{advice} to get back on course for par."
+}
+
 fn calls_made(tab: BrowserTab) -> Int {
   tally(tab).cut(' ').0.replace(",", "").to_int() else panic("the tally has no count")
 }

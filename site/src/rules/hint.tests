@@ -3,8 +3,8 @@ import ./answers { called }
 import ./dance
 import ./programme
 
-fn advice(letters: Str) -> Hint? {
-  for_dance(dance.replay(programme.pieces[0].figure, called(letters)), 4)
+fn advice(letters: Str, undos: Size = 1000) -> Hint? {
+  for_dance(dance.replay(programme.pieces[0].figure, called(letters)), 4, undos)
 }
 
 expect advice("") == :try_call(:hop, 4)
@@ -13,14 +13,20 @@ expect advice("HHHL") == :try_call(:right, 6)
 expect advice("HHHH") == :take_back(1)
 expect advice("LLLLLL") == :take_back(6)
 expect advice("HHHR") is none
+expect advice("LLLLLL", undos: 6) == :take_back(6)
+expect advice("LLLLLL", undos: 5) == :start_again
+expect advice("HHLLLLLL", undos: 6) == :take_back(6)
+expect advice("HHLLLLLL", undos: 5) == :start_again
+expect advice("HHHL", undos: 0) == :try_call(:right, 6)
 
-test "following the hints finishes a piece from any muddle" (muddle: List<Call>) {
+test "following the hints finishes a piece from any muddle" (muddle: List<Call>, undos: u8) {
   piece = programme.pieces[muddle.size % programme.pieces.size]
   var danced = dance.replay(piece.figure, muddle)
   for _ in 0..=piece.par {
-    match for_dance(danced, piece.par) else break {
+    match for_dance(danced, piece.par, undos) else break {
       :try_call(call, _) => danced.call(call)
       :take_back(count) => danced = danced.rewound_to(danced.history.size - count)
+      :start_again => danced = danced.rewound_to(0)
     }
   }
 
@@ -46,7 +52,7 @@ test "Undo can do all that a hint asks of it" (moves: List<Move>, limit: Limit) 
   }
 
   danced = dance.replay(piece.figure, history)
-  if for_dance(danced, piece.par) is some(:take_back(count)) {
+  if for_dance(danced, piece.par, undos_in(changes)) is some(:take_back(count)) {
     for _ in 0..count { expect changes.undo(edit history) }
     expect history == danced.history[..danced.history.size - count]
   }
