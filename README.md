@@ -11,30 +11,43 @@ It's written in Stet, whose pages are experimental. It has only been tried in Ch
     stet test           # runs the tests, some of them in Chromium
     stet release        # writes the site to site/dist
 
-## Questions for the owner
-
-The brief doesn't settle these.
-
-- Should a half-called dance outlast its tab? Closing the tab loses it. Keeping it for good would
-  mean choosing between two tabs' calls for the same dance.
-- Should a friend's dance stay to be watched? After "Try it yourself" or a reload, the player has to
-  open the link again.
-- Should the keyboard and a touch screen have a preview? Today they make the call and undo it.
-- Should the score follow the performance? Past about twelve beats it has to be scrolled by hand.
-
 ## Playing
 
-Call with the four buttons or the arrow keys, and rest the pointer on a button to preview it. The
-ribbon under the green has the calls so far, with each dancer under the one that they'll do next. If
-you Tab to it, the left and right arrows scroll it. Z undoes, as far as 1,000 steps, Y redoes, R
-starts again and H gives a hint. A hint that would need more undos than are left says to start again.
+Call with the four buttons or the arrow keys. The ribbon under the green has the calls so far, with
+each dancer under the one that they'll do next. If you Tab to it, the left and right arrows scroll
+it. Z undoes, as far as 1,000 steps, Y redoes, R starts again and H gives a hint. A hint that would
+need more undos than are left says to start again.
+
+There are four ways to preview a call. If several are in use, the latest to begin shows, and when it
+ends the one before it comes back.
+
+- Rest the mouse on its button. A click calls, however slow it is.
+- Hold a finger on its button. The preview begins after half a second, and lifting the finger then
+  makes no call. A shorter tap calls.
+- Hold Shift with its arrow key, until either is let go or the window loses the focus.
+- Tab to its button. The focus from a click or a tap gives no preview.
 
 There are twelve dances, for three to six dancers. Par is the fewest calls possible, and earns a gold
 rosette. Up to three more earns silver, and any other finish bronze. The browser keeps your best
-finish of each dance. One that's half called waits for you until you close the tab, even if you
-reload, watch a best or go to another dance. "Copy link" gives a friend your dance to watch or to
-match, and earns them no rosette. Starting again from a best or a link can be undone, back to your
-own calls.
+finish of each dance. One that's half called waits for you, even if you reload, watch a best or go to
+another dance. While a finished dance is performed, its score scrolls to each beat as it comes.
+
+"Copy link" gives a friend your dance to watch or to match, and earns them no rosette. Their tab keeps
+the latest good link for each dance until it's closed. Its count and "Watch your friend's dance" show
+while they call that dance and on their result, which says how the two compare. "Back to your dance"
+returns to a half-called dance, with its undo and redo. Starting again from a best or a link can be
+undone, back to your own calls.
+
+Whatever changes, these must hold:
+
+1. A preview changes no call, undo step or save, and shows just what that call would then do.
+2. Watching a friend's dance never costs you a call of your own, and never earns you a rosette.
+3. You can always do what a hint tells you to.
+
+## Limits
+
+- A half-called dance ends with its tab.
+- A browser has no lock on its storage, so two tabs that save in the same instant may lose a best.
 
 ## The rules
 
@@ -117,8 +130,7 @@ they return, or saves only by recording. So these are only tested:
 - That hints lead to a finish, and that the undos which are left are counted rightly.
 - That the page keeps a half-called dance after every change, and brings it back on every return.
 - Undo, the keyboard, the browser's storage, and making and following a link. That includes two tabs
-  that finish the same dance. A browser has no lock on its storage, so if two tabs save within a few
-  milliseconds, one save may still be lost.
+  that finish the same dance.
 
 The animations were checked by eye. A test plays the sound without an error, but nobody has listened
 to it.
