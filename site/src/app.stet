@@ -5,6 +5,7 @@ import widgets/toasts
 import ./game
 import ./keys
 import ./panels/call_pad { CallPad }
+import ./panels/friend { Friend }
 import ./panels/help_dialog { HelpDialog }
 import ./panels/masthead { Masthead }
 import ./panels/player { Player }
@@ -63,6 +64,9 @@ view Desk() {
     if @is_finished {
       <Player/>
     } else {
+      if game.friends_dance is some(sent) {
+        <Friend remark="Your friend took {sent.history.size} calls."/>
+      }
       <Roster dance={game.current}/>
       <p class="tip">
         "The arrow keys call the steps too. Rest the pointer on a call to see what it would do."

@@ -1,18 +1,13 @@
 // A dance that's half called is the player's work, and only they may take its calls away.
 import random
 import test_tabs { BrowserTab, css, wait }
-import ./reading { call_out, dancers, open_muted, tally }
+import ./reading { call_out, choose, dancers, open_muted, tally }
 import ./rules/answers { called, shortest }
 import ./rules/calls { Call }
 import ./rules/model { model_of }
 import ./rules/programme
 
 with test_tabs
-
-fn choose(tab: BrowserTab, label: Str) {
-  tab.click("Dances")
-  tab.click(label)
-}
 
 // Returns a tab whose player has a best of six calls, and is three calls into beating it.
 fn halfway_to_gold() -> BrowserTab {

@@ -1,7 +1,7 @@
 // The dance that is being called.
 import extra/undo
 import ./rules/calls { Call }
-import ./rules/dance
+import ./rules/dance { Dance }
 import ./rules/hint { Hint }
 import ./rules/programme { Piece }
 import ./saved
@@ -15,6 +15,8 @@ pub var piece: Piece = saved.latest_piece()
 
 // The calls are all that's stored. Every position and lag is worked out from them.
 var history = saved.attempt(@piece)
+
+// These are the steps of the player's own attempt, even while another dance is being watched.
 var changes = one_at_a_time(@history)
 
 // Only an attempt can be changed. The other two are watched, and leave the attempt as it was.
@@ -25,6 +27,8 @@ pub live current = dance.replay(@piece.figure, @history)
 pub live can_undo = @changes.can_undo()
 pub live can_redo = @changes.can_redo()
 pub live is_from_link = @source == :link
+pub live friends_dance = saved.friends_dance(@piece)
+pub live has_attempt = not saved.attempt(@piece).is_empty()
 
 // This is true when the latest change was a call, which is then animated.
 pub var is_moving = false
@@ -52,18 +56,20 @@ pub fn call(step: Call) {
 
 pub fn consider(step: Call?) { @considered = step }
 
-pub fn ask_for_hint() { @offered = hint.for_dance(@current, @piece.par, hint.undos_in(@changes)) }
+pub fn ask_for_hint() {
+  @offered = hint.for_dance(@current, @piece.par, hint.undos_in(@changes))
+}
 
 pub fn take_back() {
-  if @changes.undo(edit @history) { keep_correction() }
+  if @source == :attempt and @changes.undo(edit @history) { keep_correction() }
 }
 
 pub fn redo() {
-  if @changes.redo(edit @history) { keep_correction() }
+  if @source == :attempt and @changes.redo(edit @history) { keep_correction() }
 }
 
 pub fn start_again() {
-  if @source != :attempt { open(@piece) }
+  if @source != :attempt { return_to_attempt() }
   @changes.change(edit @history, it => it.clear())
   keep_correction()
 }
@@ -77,6 +83,11 @@ pub fn open(chosen: Piece) {
   saved.note_visit(chosen)
 }
 
+pub fn return_to_attempt() {
+  switch_to(saved.attempt(@piece), :attempt)
+  saved.note_visit(@piece)
+}
+
 // Performs a dance that was finished earlier.
 pub fn watch(chosen: Piece, calls: [Call]) {
   load(chosen, calls, :best)
@@ -84,15 +95,27 @@ pub fn watch(chosen: Piece, calls: [Call]) {
 }
 
 // Someone else's dance waits at the start, so that it isn't given away to one who'd rather try it.
-pub fn receive(chosen: Piece, calls: [Call]) {
-  load(chosen, calls, :link)
+pub fn receive(chosen: Piece, sent: Dance) {
+  saved.keep_friends_dance(chosen, sent)
+  load(chosen, sent.history, :link)
+  show.seek(0)
+}
+
+// An attempt that's under way keeps its undo and redo, and one that's finished starts afresh.
+pub fn watch_friend() {
+  calls = @friends_dance?.history else return
+  if @current.is_finished() { load(@piece, calls, :link) } else { switch_to(calls, :link) }
   show.seek(0)
 }
 
 fn load(chosen: Piece, calls: [Call], from: Source) {
   @piece = chosen
+  @changes = one_at_a_time(saved.attempt(chosen))
+  switch_to(calls, from)
+}
+
+fn switch_to(calls: [Call], from: Source) {
   @history = calls
-  @changes = one_at_a_time(if from == :attempt { calls } else { [] })
   @source = from
   settle()
 }

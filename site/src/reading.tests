@@ -13,6 +13,11 @@ pub fn call_out(tab: BrowserTab, letters: Str) {
   for call in called(letters) { tab.click(call.label) }
 }
 
+pub fn choose(tab: BrowserTab, label: Str) {
+  tab.click("Dances")
+  tab.click(label)
+}
+
 // Returns a drawn pose as its column, its row and an arrow, such as "2,0v".
 fn drawn_pose(tab: BrowserTab, group: Str, pointer: Str) -> Text {
   place = tab.attribute(css(group), "transform") else ""

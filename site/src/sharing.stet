@@ -26,7 +26,7 @@ task follow_link {
   // The link is used once, or a reload would drag the player back from a later piece.
   router.replace("?")
   if programme.find(id) is some(piece) and progress.finished_dance(piece, letters) is some(sent) {
-    game.receive(piece, sent.history)
+    game.receive(piece, sent)
   } else {
     toasts.show("That link doesn’t hold a finished dance.", kind: :warning)
   }

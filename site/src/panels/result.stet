@@ -1,7 +1,9 @@
 // How well the dance went, and what to do next.
 import ../game
 import ../rules/award
+import ../rules/words
 import ../sharing
+import ./friend { Friend }
 import ./rosette { Rosette }
 
 pub view Result(on.browse) {
@@ -38,6 +40,11 @@ pub view Result(on.browse) {
       <button on.click={game.start_again()}>"Start again"</button>
       <button on.click={sharing.copy_link()}>"Copy link"</button>
     </fieldset>
+    if game.friends_dance is some(sent) {
+      <fieldset disabled={not @is_ready}>
+        <Friend remark={words.against_friend(count, sent.history.size)}/>
+      </fieldset>
+    }
   </section>
 }
 
@@ -48,6 +55,9 @@ pub view Challenge() {
     <p>"Watch how they did it, or see if you can match it first."</p>
     <div class="choices">
       <button class="primary" on.click={game.start_again()}>"Try it yourself"</button>
+      if game.has_attempt {
+        <button on.click={game.return_to_attempt()}>"Back to your dance"</button>
+      }
     </div>
   </section>
 }

@@ -22,3 +22,15 @@ pub fn whereabouts(at: Pose, mark: Pose) -> Text {
 fn pose(at: Pose) -> Text {
   "column {at.spot.x + 1}, row {at.spot.y + 1}, facing {at.facing.name}"
 }
+
+pub fn against_friend(own: Int, friends: Int) -> Text {
+  comparison = if own < friends {
+    "fewer than"
+  } else if own > friends {
+    "more than"
+  } else {
+    "as many as"
+  }
+
+  "Your {own} calls are {comparison} your friend’s {friends}."
+}
