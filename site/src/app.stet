@@ -4,6 +4,7 @@ import site
 import widgets/toasts
 import ./game
 import ./keys
+import ./looking
 import ./panels/call_pad { CallPad }
 import ./panels/friend { Friend }
 import ./panels/help_dialog { HelpDialog }
@@ -24,7 +25,7 @@ var is_browsing = false
 var is_reading_help = false
 
 view Page() {
-  <div class="page" on.keydown={keys.press(event)}>
+  <div class="page" on.keydown={keys.press(event)} on.keyup={keys.release(event)}>
     <Masthead on.browse={@is_browsing = true} on.help={@is_reading_help = true}/>
     <main>
       <Heading/>
@@ -42,7 +43,7 @@ view Scene() {
     <Stage
       dance={show.shown}
       is_moving={show.is_moving}
-      considered={game.considered}
+      considered={looking.previewed}
       has_trails={game.current.is_finished()}
     />
     <Ribbon dance={show.shown}/>

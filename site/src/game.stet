@@ -1,5 +1,6 @@
 // The dance that is being called.
 import extra/undo
+import ./looking
 import ./rules/calls { Call }
 import ./rules/dance { Dance }
 import ./rules/hint { Hint }
@@ -33,9 +34,6 @@ pub live has_attempt = not saved.attempt(@piece).is_empty()
 // This is true when the latest change was a call, which is then animated.
 pub var is_moving = false
 
-// The call whose button the pointer is resting on.
-pub var considered: Call? = none
-
 // A hint lasts until the dance changes.
 pub var offered: Hint? = none
 
@@ -47,14 +45,11 @@ pub fn call(step: Call) {
   @offered = none
   sound.play_latest_beat(@current)
   if @current.is_finished() {
-    // The buttons go away, so the pointer will never be heard to leave them.
-    @considered = none
+    looking.end_all()
     saved.record(@piece, @current)
     show.play(applause)
   }
 }
-
-pub fn consider(step: Call?) { @considered = step }
 
 pub fn ask_for_hint() {
   @offered = hint.for_dance(@current, @piece.par, hint.undos_in(@changes))
@@ -137,6 +132,6 @@ fn settle() {
   @offered = none
 
   // Undo and redo can finish a dance too, and take the buttons from under the pointer.
-  if @current.is_finished() { @considered = none }
+  if @current.is_finished() { looking.end_all() }
   show.close()
 }

@@ -98,6 +98,17 @@ pub fn name_tags(tab: BrowserTab) -> List<Text> {
 
 fn side(tab: BrowserTab) -> List<Text> { names[..tab.count(css(".performer"))] }
 
+// Returns what the preview shows each dancer doing, in the side's order, or "" if there's none.
+pub fn preview(tab: BrowserTab) -> Text {
+  if tab.count(css(".preview")) == 0 { return "" }
+  side(tab)
+    .map(name => {
+      place = tab.attribute(css(".performer[data-who={name}]"), "transform") else ""
+      tab.attribute(css(".preview[transform^='{place}']"), "data-motion") else "nothing"
+    })
+    .join(" ")
+}
+
 pub fn commentary(tab: BrowserTab) -> Text { tab.texts(css(".commentary")).join(" ") }
 
 // Returns a dancer's line of the score, with ! for a bump and * for a clash.
