@@ -1,5 +1,5 @@
-import test_tabs { BrowserTab, css, wait }
-import ./reading { call_out, open_muted, preview, tally }
+import test_tabs { BrowserTab, css, open_blank_tab, wait }
+import ./reading { call_out, open_muted, preview, roster, tally }
 
 with test_tabs
 
@@ -125,4 +125,104 @@ test "no key's preview shows in a performance, or outlasts it" {
   // The mouse would otherwise be resting where a call's button has appeared.
   tab.hover("Dances")
   expect preview(tab) == ""
+}
+
+fn open_on_phone() -> BrowserTab {
+  tab = open_blank_tab()
+  tab.add_touch_screen()
+  tab.resize(390, 700)
+  tab.store(:local, "dancers-a-beat-behind.sound", "false")
+  tab.visit("/")
+  tab
+}
+
+test "a finger that's held previews the call and doesn't make it, and a tap makes it" {
+  tab = open_on_phone()
+  for label in ["Turn left", "Hop", "Turn right"] { tab.tap(label) }
+  tab.finger_down("Hop", 20.0, 20.0)
+  wait(1s)
+  expect preview(tab) == "bumps turns_right turns_left"
+  tab.finger_up()
+  expect tally(tab) == "3 calls, par 4" and preview(tab) == ""
+  tab.tap("Hop")
+  wait(1s)
+  expect tally(tab) == "4 calls, par 4" and preview(tab) == ""
+  expect roster(tab)[0] == "1 behind: Hop"
+}
+
+test "a hold takes half a second" {
+  (time, shown, count) = each((490ms, "", "1 call"), (500ms, hop, "0 calls"))
+  tab = open_on_phone()
+  tab.finger_down("Hop", 20.0, 20.0)
+  wait(time)
+  expect preview(tab) == shown
+  tab.finger_up()
+  wait(1s)
+  expect tally(tab) == "{count}, par 4" and preview(tab) == ""
+}
+
+test "a held finger that wanders keeps its preview, and a swipe still scrolls the page" {
+  is_held = each(true, false)
+  tab = open_on_phone()
+  tab.resize(390, 560)
+  tab.finger_down("Hop", 20.0, 50.0)
+  top = tab.bounding_box(css(".masthead")).y
+  if is_held { wait(1s) }
+  tab.finger_move("Hop", 20.0, -30.0)
+  wait(1s)
+  expect preview(tab) == if is_held { hop } else { "" }
+  expect (tab.bounding_box(css(".masthead")).y == top) == is_held
+  tab.finger_up()
+  expect tally(tab) == "0 calls, par 4" and preview(tab) == ""
+}
+
+test "after a hold is lifted or interrupted, the next tap, click or Enter calls" {
+  tab = open_on_phone()
+  tab.finger_down("Hop", 20.0, 20.0)
+  wait(1s)
+  if each(true, false) { tab.finger_up() } else { tab.cancel_touch() }
+  expect tally(tab) == "0 calls, par 4" and preview(tab) == ""
+  match each("tap", "click", "enter") {
+    "tap" => tab.tap("Hop")
+    "click" => tab.click("Hop")
+    else => tab.press_in("Hop", "enter")
+  }
+
+  expect tally(tab) == "1 call, par 4"
+}
+
+test "the latest of two fingers and the mouse shows" {
+  tab = open_muted()
+  tab.hover("Turn right")
+  tab.finger_down("Hop", 20.0, 20.0)
+  wait(1s)
+  expect preview(tab) == hop
+  tab.finger_down("Turn left", 20.0, 20.0, finger: 2)
+  wait(1s)
+  expect preview(tab) == left
+  tab.finger_up(finger: 2)
+  expect preview(tab) == hop
+  tab.finger_up()
+  expect preview(tab) == right and tally(tab) == "0 calls, par 4"
+}
+
+test "a slow click still calls" {
+  tab = open_muted()
+  tab.hover("Hop")
+  tab.pointer_down()
+  wait(2s)
+  tab.pointer_up()
+  expect tally(tab) == "1 call, par 4" and preview(tab) == "hops hops waits"
+}
+
+test "a finger that's down when the dance is finished leaves no preview" {
+  tab = open_on_phone()
+  for _ in 0..3 { tab.press("up") }
+  tab.finger_down("Hop", 20.0, 20.0)
+  wait(each(100ms, 1s))
+  tab.press("right")
+  tab.cancel_touch()
+  tab.press("z")
+  wait(1s)
+  expect tally(tab) == "3 calls, par 4" and preview(tab) == ""
 }

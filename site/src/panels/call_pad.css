@@ -19,6 +19,9 @@ button {
   box-shadow: 0 3px 0 #173321;
   color: #fffdf6;
   font-weight: 600;
+  -webkit-touch-callout: none;
+  -webkit-user-select: none;
+  user-select: none;
 }
 
 .call:hover { background: #3a7449; }

@@ -1,7 +1,7 @@
 // The calls that the player is looking at before they make one, and which of those is previewed.
 import ./calls { Call }
 
-pub type Means = mouse | finger(id: Int) | arrow_key | tab_key
+pub type Means = mouse | finger | arrow_key | tab_key
 pub data Look { means: Means, call: Call }
 
 // `open` has the looks that have begun and not ended, the earliest first.
