@@ -1,5 +1,7 @@
+import random
 import test_tabs { BrowserTab, css, open_blank_tab, wait }
 import ./reading { call_out, open_muted, preview, roster, tally }
+import ./rules/calls { Call }
 
 with test_tabs
 
@@ -225,4 +227,110 @@ test "a finger that's down when the dance is finished leaves no preview" {
   tab.press("z")
   wait(1s)
   expect tally(tab) == "3 calls, par 4" and preview(tab) == ""
+}
+
+const arrows: List<Text> = ["up", "down", "left", "right"]
+
+// Ada's step for each call after L, H, R. Ben then turns right, and Old Col left, whatever it is.
+const adas_steps: List<Text> = ["bumps", "hops_in_place", "turns_left", "turns_right"]
+
+// Returns a tab that's three calls in, with a fourth to redo.
+fn midway() -> BrowserTab {
+  tab = open_muted()
+  for key in ["left", "up", "right", "down", "z"] { tab.press(key) }
+  tab
+}
+
+fn saves(tab: BrowserTab) -> List<Text?> {
+  tab.stored_keys(:local).map(key => tab.stored(:local, key))
+    + tab.stored_keys(:session).map(key => tab.stored(:session, key))
+}
+
+fn check_untouched(tab: BrowserTab, saved_before: [Text?]) {
+  expect saves(tab) == saved_before and tally(tab) == "3 calls, par 4"
+  tab.press("y")
+  for count in reverse 1..=4 {
+    expect tally(tab) == "{count.with_noun("call", "calls")}, par 4"
+    tab.press("z")
+  }
+
+  expect tab.is_disabled("Undo")
+}
+
+test "a finger previews each call, and changes no call, undo step or save" {
+  tab = midway()
+  before = saves(tab)
+  for i, call in Call.all {
+    tab.finger_down(call.label, 20.0, 20.0)
+    wait(1s)
+    expect preview(tab) == "{adas_steps[i]} turns_right turns_left"
+    tab.finger_up()
+  }
+
+  check_untouched(tab, before)
+}
+
+// The calls are numbered as in `arrows`, and each comes with the turn on which its preview began.
+type Hands {
+  mouse: (Int, Int)? = none,
+  focus: (Int, Int) = (0, 0),
+  arrows: List<(Int, Int)> = [],
+  shift: Int? = none,
+}
+
+fn Hands.latest(self) -> Int {
+  var found: List<(Int, Int)> = [@focus]
+  if @mouse is some(resting) { found.push(resting) }
+  if @shift is some(since) {
+    found += @arrows.map(((call, turn)) => (call, max(turn, since)))
+  }
+
+  found.sorted_by(((_, turn)) => turn)[found.size - 1].0
+}
+
+fn Hands.move(edit self, tab: BrowserTab, kind: Int, call: Int, turn: Int) {
+  match kind {
+    0 if @mouse?.0 == call => {
+      tab.hover("Dances")
+      @mouse = none
+    }
+    0 => {
+      tab.hover(Call.all[call].label)
+      @mouse = (call, turn)
+    }
+    1 => {
+      next = @focus.0 + (if @shift is none { 1 } else { -1 })
+      if not (0 <= next < 4) { return }
+      tab.press("tab")
+      @focus = (next, turn)
+    }
+    2 => {
+      if @shift is none { tab.key_down("shift") } else { tab.key_up("shift") }
+      @shift = if @shift is none { turn } else { none }
+    }
+    3 if @arrows.any(held => held.0 == call) => tab.key_repeat(arrows[call])
+    _ if @arrows.any(held => held.0 == call) => {
+      tab.key_up(arrows[call])
+      @arrows.retain(held => held.0 != call)
+    }
+    else => if @shift is not none {
+      tab.key_down(arrows[call])
+      @arrows.push((call, turn))
+    }
+  }
+}
+
+test "however the mouse and keys are mixed, the latest preview shows and nothing else changes" {
+  set_time_limit(120s)
+  var rng = random.new(each(0..6)), hands = Hands {}
+  tab = midway()
+  before = saves(tab)
+  tab_to_hop(tab)
+  for turn in 1..=50 {
+    hands.move(tab, rng.below(6), rng.below(4), turn)
+    expect preview(tab) == "{adas_steps[hands.latest()]} turns_right turns_left"
+  }
+
+  if hands.shift is not none { tab.key_up("shift") }
+  check_untouched(tab, before)
 }
