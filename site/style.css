@@ -80,7 +80,11 @@ main {
 .tip { color: var(--muted-foreground); font-size: 0.8rem; }
 
 @media (hover: none), (max-height: 44rem) {
-  .tip { display: none; }
+  .tip.for-keys { display: none; }
+}
+
+@media (hover: hover) {
+  .tip.for-fingers { display: none; }
 }
 
 .panel { padding: 0.6rem 0.9rem; border: 1px solid var(--rule); border-radius: 1rem; background: var(--panel); }

@@ -69,8 +69,13 @@ view Desk() {
         <Friend remark="Your friend took {sent.history.size} calls."/>
       }
       <Roster dance={game.current}/>
-      <p class="tip">
-        "The arrow keys call the steps too. Rest the pointer on a call to see what it would do."
+      <p class="tip for-keys">
+        "The arrow keys call the steps too. To see what a call would do, hold Shift with its "
+        "arrow, Tab to it, rest the pointer on it or hold a finger on it."
+      </p>
+      <p class="tip for-fingers">
+        "Tap a call to make it. To see what it would do, hold a finger on it. Lifting your finger "
+        "then makes no call."
       </p>
     }
   </div>

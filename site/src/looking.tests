@@ -130,7 +130,7 @@ test "no key's preview shows in a performance, or outlasts it" {
 }
 
 fn open_on_phone() -> BrowserTab {
-  tab = open_blank_tab()
+  tab = open_blank_tab(browser: "phone")
   tab.add_touch_screen()
   tab.resize(390, 700)
   tab.store(:local, "dancers-a-beat-behind.sound", "false")
@@ -333,4 +333,15 @@ test "however the mouse and keys are mixed, the latest preview shows and nothing
 
   if hands.shift is not none { tab.key_up("shift") }
   check_untouched(tab, before)
+}
+
+test "the tip and the help tell how to preview, and a phone's tip speaks only of fingers" {
+  (desk, phone) = (open_muted(), open_on_phone())
+  (desks_tip, phones_tip) = (desk.texts(css(".tip")), phone.texts(css(".tip")))
+  expect desks_tip.size == 1 and phones_tip.size == 1
+  for tab in [desk, phone] { tab.click("How to play") }
+  for word in ["pointer", "finger", "Shift", "Tab"] {
+    expect desks_tip[0].contains(word) and phones_tip[0].contains(word) == (word == "finger")
+    for tab in [desk, phone] { expect tab.has_text(css(".help section"), word) }
+  }
 }

@@ -39,6 +39,11 @@ pub view HelpDialog(on.close) {
       "Everyone must be on their own mark, facing the way it points, on the same beat. Par is "
       "the fewest calls that can do it, and earns a gold rosette."
     </Rule>
+    <Rule title="Look before you call" sitters={[(:ben, :south, 0)]}>
+      "Arrows on the green can show what a call would do, without making it. Rest the pointer on "
+      "its button, hold a finger on it for half a second, Tab to it, or hold Shift with its "
+      "arrow key."
+    </Rule>
     <div class="keys wide-only"><shortcuts.Sheet commands={keys.all}/></div>
   </dialog.Dialog>
 }
