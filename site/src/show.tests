@@ -1,4 +1,4 @@
-import test_tabs { BrowserTab, css, role, wait }
+import test_tabs { BrowserTab, becomes_true, css, role, wait }
 import ./reading { call_out, dancers, line, name_tags, ribbon, tally, open_muted }
 
 with test_tabs
@@ -106,4 +106,68 @@ test "a second click on the last call doesn't land on Next dance" {
   tab.click("Start again")
   wait(10s)
   expect tally(tab) == "0 calls, par 4" and dancers(tab) == "0,3> 2,0v 1,2v"
+}
+
+const twenty_calls = "L".repeat(16) + "HHHR"
+
+fn is_in_view(tab: BrowserTab, beat: Int) -> Bool {
+  (column, frame) = (tab.bounding_box(css("[data-beat='{beat}']")), tab.bounding_box(css(".beats")))
+  frame.x <= column.x and column.x + column.width <= frame.x + frame.width
+}
+
+// Each initial has to be inside the score, clear of the columns, and level with its dancer's row.
+fn check_initials(tab: BrowserTab) {
+  expect tab.texts(css(".score .initial")) == ["A", "B", "C"]
+  (score, frame) = (tab.bounding_box(css(".score")), tab.bounding_box(css(".beats")))
+  notes = tab.bounding_boxes(css("[data-beat='4'] [data-who]"))
+  for row, initial in tab.bounding_boxes(css(".score .initial")) {
+    expect score.x <= initial.x and initial.x + initial.width <= frame.x
+    expect notes[row].y < initial.y + initial.height / 2.0 < notes[row].y + notes[row].height
+  }
+}
+
+test "the score follows the performance and the slider, and moves neither the page nor the focus" {
+  set_time_limit(120s)
+  tab = open_muted()
+  tab.resize(each(320, 390, 1280), 700)
+  call_out(tab, twenty_calls)
+  tab.focus("Dances")
+  top = tab.bounding_box(css(".masthead")).y
+  expect is_in_view(tab, 20) and not is_in_view(tab, 1)
+  for beat in 1..=18 {
+    expect becomes_true(5s, () => tab.is_visible("Beat {beat} of 20"))
+    expect is_in_view(tab, beat)
+  }
+
+  check_initials(tab)
+  expect tab.bounding_box(css(".masthead")).y == top and tab.is_focused("Dances")
+  for beat in [1, 20, 7, 13] {
+    tab.type("Beat", "{beat}")
+    expect is_in_view(tab, beat) and tab.is_focused("Beat")
+  }
+}
+
+test "a paused score stays where the player scrolls it, until the beat changes" {
+  set_time_limit(120s)
+  tab = open_muted()
+  call_out(tab, twenty_calls)
+  expect becomes_true(10s, () => tab.is_visible("Beat 2 of 20"))
+  tab.click("Pause")
+  tab.scroll_by(css(".beats"), 1000.0, 0.0)
+  wait(5s)
+  expect is_in_view(tab, 20) and not is_in_view(tab, 2)
+  check_initials(tab)
+  tab.click("Watch")
+  expect becomes_true(1s, () => tab.is_visible("Beat 3 of 20")) and is_in_view(tab, 3)
+}
+
+test "a friend's score is followed too, and goes no further than has been watched" {
+  set_time_limit(120s)
+  tab = open_muted("/?dance=shepherds-hey&calls={twenty_calls}")
+  tab.type("Beat", "17")
+  expect is_in_view(tab, 17) and tab.count(css("[data-beat]")) == 17
+  tab.click("Watch")
+  expect becomes_true(1s, () => tab.is_visible("Beat 18 of 20"))
+  expect is_in_view(tab, 18) and tab.count(css("[data-beat]")) == 18
+  check_initials(tab)
 }

@@ -1,5 +1,6 @@
-.score { margin-top: 0.5rem; overflow-x: auto; scrollbar-width: thin; }
-svg { display: block; max-width: none; }
+.score { display: flex; margin-top: 0.5rem; }
+.beats { flex: 1; min-width: 0; overflow-x: auto; scrollbar-width: thin; }
+svg { display: block; flex: none; max-width: none; }
 
 text { text-anchor: middle; }
 .initial { fill: white; font-size: 11px; font-weight: 700; }

@@ -6,37 +6,53 @@ import ../rules/dance { Dance }
 import ./call_icon { Arrow }
 
 const cell = 26
-const gutter = 26
+const gutter = 24
 const ruler = 15
 
-pub view Score(dance: Dance, playhead: Int) {
-  (width, height) = (gutter + dance.beats.size * cell + 2, ruler + dance.dancers.size * cell + 2)
+// This leaves room for the playhead's outline round the first beat and the last.
+const rim = 2
 
-  <div class="score" tabindex="0">
-    <svg width={width} height={height} role="img" aria-label="Each dancer’s step on each beat">
+// The score scrolls to show this many beats before the playhead, which fits the narrowest phone.
+const lead_in = 4
+
+pub view Score(dance: Dance, playhead: Int) {
+  task follow_playhead {
+    restart on playhead
+
+    Window.scroll("score-beats", max(playhead - 1 - lead_in, 0) * cell, 0)
+  }
+
+  (width, height) = (dance.beats.size * cell + 2 * rim, ruler + dance.dancers.size * cell + 2)
+
+  <div class="score">
+    <svg width={gutter} height={height} aria-hidden="true">
       for row in 0..dance.dancers.size {
         <g transform="translate(11 {middle_of_row(row)})">
           <circle r="10" fill={cast.member(row).color}/>
           <text class="initial" y="4">{cast.member(row).initial}</text>
         </g>
       }
-      for i, steps in dance.beats key i {
-        <g data-beat={i + 1} transform="translate({gutter + i * cell + cell / 2} 0)">
-          <text class="count" y="10">"{i + 1}"</text>
-          for row, step in steps key row { <Note step={step} row={row}/> }
-          if i + 1 == playhead {
-            <rect
-              class="playhead"
-              x={-cell / 2}
-              y={ruler}
-              width={cell}
-              height={steps.size * cell}
-              rx="6"
-            />
-          }
-        </g>
-      }
     </svg>
+    <div id="score-beats" class="beats" tabindex="0">
+      <svg width={width} height={height} role="img" aria-label="Each dancer’s step on each beat">
+        for i, steps in dance.beats key i {
+          <g data-beat={i + 1} transform="translate({rim + i * cell + cell / 2} 0)">
+            <text class="count" y="10">"{i + 1}"</text>
+            for row, step in steps key row { <Note step={step} row={row}/> }
+            if i + 1 == playhead {
+              <rect
+                class="playhead"
+                x={-cell / 2}
+                y={ruler}
+                width={cell}
+                height={steps.size * cell}
+                rx="6"
+              />
+            }
+          </g>
+        }
+      </svg>
+    </div>
   </div>
   <p class="legend">
     if dance.beats.any(steps => steps.any(step => step.is_bump)) {
