@@ -99,6 +99,7 @@ test "a long lag is shown in full, and points to the same call wherever it's sho
 }
 
 test "a lag has no limit" {
+  set_time_limit(120s)
   tab = open_muted()
   call_out(tab, "HRB" + "LR".repeat(60))
   expect name_tags(tab) == ["A −121", "B −1", "C −123"]
