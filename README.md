@@ -96,7 +96,7 @@ A dance (dance.stet and figure.stet):
 - A dance is finished just when every dancer's spot and facing match their mark, and it then takes no
   more calls. The count of dancers in formation, and each one's trail, are those of the dance.
 
-Saves and links (calls.stet, progress.stet and attempts.stet):
+Saves and links (calls.stet, progress.stet, attempts.stet and friends.stet):
 
 - Written calls read back as the same calls, and text with any other character is refused.
 - Every finish of a piece is accepted when it's read back, and comes back beat for beat. Nothing is
@@ -105,6 +105,13 @@ Saves and links (calls.stet, progress.stet and attempts.stet):
   never loses a best or makes one worse, and it leaves the other pieces' bests alone.
 - A half-called dance that's been kept comes back with the same calls, and a finished one starts
   afresh. Keeping one leaves the other pieces' calls alone.
+- A friend's dance that's been kept comes back beat for beat, in place of any earlier one, and leaves
+  the other pieces' alone. Whatever was saved, only a finish of that piece comes back.
+
+Previews (looks.stet):
+
+- One that begins is the one that shows, unless it was already under way. One that ends is gone, and
+  the others keep their order.
 
 Hints (hint.stet):
 
@@ -114,9 +121,9 @@ Hints (hint.stet):
 Replaying, previewing and reading a finish from any text are proved to end without a panic, unless
 memory runs out. The other proofs cover calls that return.
 
-The proofs rely on three checks at run time, which panic if they fail: that a dance which is being
-recorded is a finish of its piece, that one which is being kept belongs to its piece, and that a
-dance is only rewound to a beat that it has.
+The proofs rely on three checks at run time, which panic if they fail: that a best or a friend's dance
+which is being saved is a finish of its piece, that a half-called one belongs to its piece, and that
+a dance is only rewound to a beat that it has.
 
 The proofs stop at rules/. They don't say that the page passes the rules the right calls, draws what
 they return, or saves only by recording. So these are only tested:
@@ -128,12 +135,18 @@ they return, or saves only by recording. So these are only tested:
 - That the dances' drawings are read rightly, and that each can be finished at par and in no fewer
   calls. For that, the model tries every shorter history.
 - That hints lead to a finish, and that the undos which are left are counted rightly.
+- When the mouse, a finger or a key begins and ends a preview, and that doing so changes no call, undo
+  step or save.
+- That a bad link replaces nothing, and that watching a friend's dance costs no call and earns no
+  rosette.
+- That the score follows the beat, in windows from 320 to 1,280 pixels wide.
 - That the page keeps a half-called dance after every change, and brings it back on every return.
 - Undo, the keyboard, the browser's storage, and making and following a link. That includes two tabs
   that finish the same dance.
 
 The animations were checked by eye. A test plays the sound without an error, but nobody has listened
-to it.
+to it. Touch has been tried in Chromium's emulation, and not on a phone. That a held finger opens no
+menu and selects no text was checked there by hand.
 
 ## The code
 
@@ -141,6 +154,7 @@ to it.
 |-|-|
 | rules/ | The rules, the dances, the search for hints and the page's sentences, with no vars or views |
 | game.stet, show.stet | The dance that's being called, and the performance of a finished one |
+| looking.stet | The previews that are under way, which keys.stet and panels/call_pad.stet begin and end |
 | saved.stet, sharing.stet, keys.stet, sound.stet | Storage, links, the keyboard and Web Audio |
 | stage/ | The SVG picture. site/motion.css animates it |
 | panels/ | The controls and dialogs round it |

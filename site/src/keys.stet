@@ -33,11 +33,11 @@ const habits: List<Command<Order>> = [
 ]
 
 table call_of_arrow(key: Str) -> Call? {
-  "ArrowUp" => :hop
-  "ArrowDown" => :back
-  "ArrowLeft" => :left
+  "ArrowUp"    => :hop
+  "ArrowDown"  => :back
+  "ArrowLeft"  => :left
   "ArrowRight" => :right
-  else => none
+  else         => none
 }
 
 var listener = shortcuts.Listener()
@@ -59,7 +59,8 @@ pub fn press(event: KeyEvent) {
 
   order = @listener.press(event, @commands) else return
   match order {
-    // Every call counts, so a key that's held down makes just one, and none if it began as a preview.
+    // Every call counts, so a key that's held down makes just one, and none if it began as a
+    // preview.
     :call(step) => if not event.repeat and not @held.has(step) {
       @held.push(step)
       game.call(step)

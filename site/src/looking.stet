@@ -1,4 +1,4 @@
-// Looking at what a call would do. Nothing here can change the dance or what's saved.
+// Looking at what a call would do. This changes neither the dance nor what's saved.
 import ./game
 import ./rules/calls { Call }
 import ./rules/looks { Look, Looks, Means }
