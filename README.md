@@ -15,8 +15,10 @@ It's written in Stet, whose pages are experimental. It has only been tried in Ch
 
 Call with the four buttons or the arrow keys. The ribbon under the green has the calls so far, with
 each dancer under the one that they'll do next. If you Tab to it, the left and right arrows scroll
-it. Z undoes, as far as 1,000 steps, Y redoes, R starts again and H gives a hint. A hint that would
-need more undos than are left says to start again.
+it. A dancer whose place is scrolled out of view has their initial and lag at that edge. Z undoes, as
+far as 1,000 steps, Y redoes, R starts again and H gives a hint. A hint that would need more undos
+than are left says to start again. A mark that anyone stands on shows its initial and facing on a tag
+at their feet.
 
 There are four ways to preview a call. If several are in use, the latest to begin shows, and when it
 ends the one before it comes back.
@@ -38,16 +40,51 @@ while they call that dance and on their result, which says how the two compare. 
 returns to a half-called dance, with its undo and redo. Starting again from a best or a link can be
 undone, back to your own calls.
 
+## Your own dances
+
+"Make a dance", under "Dances", begins a draft with the current dance's green and start.
+
+1. Set out the green: choose a tool, and press a spot of the picture. The arrow keys go from spot to
+   spot, and Enter or Space presses one. The green is 3 to 6 spots wide and 3 to 5 deep, and has the
+   first three to six dancers, with their usual lags. One who joins takes the first free spot. A change
+   that would put two things on a spot, or anything off the green, is refused with a reason.
+2. Call one to nine steps, with no marks or hints. A tenth is refused, and so has no preview. Going
+   back to change the green keeps the calls, and dances them afresh.
+3. Give a title of 1 to 40 characters, after trimming. A letter with its accents, or an emoji, is one
+   character. "Keep this dance" makes where everyone stands and faces the closing formation, unless
+   that's the same as the start.
+
+The page works out par. If that takes over a second it says so, and can be cancelled, which changes
+nothing. A draft survives a reload. If you go to another dance or follow a link, it waits under
+"Dances". Giving it up, or beginning another in its place, asks first.
+
+Kept dances are under "Your dances", oldest first, and are played as the twelve are. Making one earns
+no rosette, and "of 12" leaves them out. Two dances are the same if their green, obstacles, start and
+formation agree, and a sheep isn't the same as a barrel. Keeping or receiving one that's already there
+opens it, under the title that it has, and says so. "Remove" asks first, and then forgets the dance,
+its best, its half-called dance and its friend's dance, in every tab. Where it was open, Shepherd's Hey
+opens.
+
+"Copy puzzle link" carries the dance and its title, and no answer. "Copy link" on its result carries
+the finish too. Opening either adds the dance to "Your dances". A link that's damaged, breaks the
+limits above or can't be finished in one to nine calls is refused with a sentence, and changes nothing.
+
+## What must hold
+
 Whatever changes, these must hold:
 
 1. A preview changes no call, undo step or save, and shows just what that call would then do.
 2. Watching a friend's dance never costs you a call of your own, and never earns you a rosette.
 3. You can always do what a hint tells you to.
+4. Every dance that you make or are sent can be finished in its par, and in no fewer calls.
+5. A link gives your friend exactly your dance.
+6. Making, receiving or removing a dance never changes another dance, or your calls or best in it.
 
 ## Limits
 
-- A half-called dance ends with its tab.
-- A browser has no lock on its storage, so two tabs that save in the same instant may lose a best.
+- A half-called dance ends with its tab, and so does a draft.
+- A browser has no lock on its storage, so two tabs that save in the same instant may lose a best, or
+  a dance that's being added.
 
 ## The rules
 
