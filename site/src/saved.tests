@@ -115,3 +115,15 @@ test "saved calls that don't finish the dance earn nothing, and can be beaten" {
   call_out(tab, "HHHR")
   expect card(tab, "shepherds-hey") == "Par 4 · best 4"
 }
+
+test "a thumbnail shows its dance's obstacles" {
+  tab = open_muted()
+  tab.click("Dances")
+  expect tab.count(css("[data-piece=shepherds-hey] [data-prop]")) == 0
+  expect tab.count(css("[data-piece=maid-of-the-mill] [data-prop=maypole]")) == 1
+  expect tab.count(css("[data-piece=rigs-o-marlow] [data-prop=barrel]")) == 2
+  for place in ["150 126", "350 210"] {
+    sheep = "[data-prop=sheep][transform^='translate({place})']"
+    expect tab.count(css("[data-piece=bean-setting] {sheep}")) == 1
+  }
+}

@@ -9,6 +9,7 @@ import ../rules/programme { Piece }
 import ../saved
 import ../stage/ground
 import ../stage/layout
+import ../stage/props
 import ./rosette { Rosette }
 
 pub view ProgrammeDialog(on.close) {
@@ -76,6 +77,11 @@ view Thumbnail(figure: Figure) {
         transform="{layout.place(mark.spot)} {ground.slant} rotate({layout.degrees(mark.facing)}) scale(1.1)"
         fill={cast.member(i).color}
       />
+    }
+    for obstacle in figure.green.obstacles.sorted_by(it => it.spot.y) key obstacle.spot {
+      <g data-prop={obstacle.prop.name} transform="{layout.place(obstacle.spot)} translate(0 6)">
+        <props.Picture prop={obstacle.prop}/>
+      </g>
     }
   </svg>
 }
