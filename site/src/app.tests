@@ -297,3 +297,27 @@ test "after a click on the ribbon, the arrow keys still call" {
   for key in ["left", "right"] { tab.press(key) }
   expect tally(tab) == "2 calls, par 4"
 }
+
+test "a mark that someone stands on has a tag with its initial and facing" {
+  tab = open_muted()
+  expect tab.count(css(".mark-tag")) == 0
+  call_out(tab, "HHHL")
+  expect tab.texts(css(".mark-tag.covered")) == ["A"]
+  expect tab.texts(css(".mark-tag.met")) == ["B", "C"]
+
+  // Ada faces north on her mark, which points south.
+  expect tab.attribute(css(".mark-tag[data-who=ada] path"), "transform")
+    == "translate(12 0) rotate(180)"
+}
+
+test "on a phone, the tag of a mark that's stood on is in front of the dancer, and can be read" {
+  tab = open_muted()
+  tab.resize(390, 800)
+  call_out(tab, "HRB" + "L".repeat(9))
+  tag = ".mark-tag[data-who=col]"
+  expect dancers(tab).starts_with("1,3v") and tab.texts(css(tag)) == ["C"]
+  expect tab.attribute(css("{tag} path"), "transform") == "translate(12 0) rotate(180)"
+  expect tab.count(css(".performer ~ {tag}")) == 1 and tab.count(css("{tag} ~ .performer")) == 0
+  expect tab.bounding_box(css("{tag} text")).height >= 14.0
+  expect tab.bounding_box(css("{tag} path")).height >= 10.0
+}

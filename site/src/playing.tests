@@ -118,7 +118,7 @@ test "each line of the roster, and each mark, says whose it is" {
   piece = programme.pieces[11]
   tab = open_piece(piece)
   for i, mark in piece.figure.marks {
-    label = ".mark[data-who={names[i]}] .label"
+    label = ":is(.mark, .mark-tag)[data-who={names[i]}] .label"
     expect tab.texts(css(label)) == [initials[i]]
     expect tab.attribute(css("{label} path"), "transform") is some(turn)
       and turn.ends_with("rotate({degrees(place_of(mark))})")

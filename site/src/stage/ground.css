@@ -9,13 +9,6 @@
 .met .outline { fill: #ffe27a; stroke-dasharray: none; }
 
 .label { fill: currentColor; font-size: 25px; font-weight: 700; text-anchor: middle; }
-.met .label { display: none; }
 
-.covered .label {
-  paint-order: stroke;
-  stroke: #fffdf6;
-  stroke-linejoin: round;
-  stroke-width: 6;
-  translate: 35px 13px;
-  scale: 0.6;
-}
+.mark-tag rect { fill: #fffdf6; stroke: currentColor; stroke-width: 2; }
+.mark-tag.met rect { fill: #ffe27a; }

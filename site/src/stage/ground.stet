@@ -1,6 +1,6 @@
 // What lies flat on the green: its spots, the formation's marks, and the pointers underfoot.
 import ../rules/cast { Member }
-import ../rules/green { Green, Pose, Spot }
+import ../rules/green { Facing, Green, Pose, Spot }
 import ./layout { spot_depth, spot_width }
 
 // A round with a point at the top, which is turned to show a facing.
@@ -46,12 +46,28 @@ pub view Mark(member: Member, pose: Pose, state: MarkState) {
     style.color={member.color}
   >
     <path class="outline" d={pointer} transform="{slant} {turn} scale(1.08)"/>
+    if state == :free { <Label member={member} facing={pose.facing}/> }
+  </g>
+}
 
-    // Someone's hat can hide the mark's point, so its label has an arrow too.
-    <g class="label">
-      <text x="-9" y="9">{member.initial}</text>
-      <path d="M0 -9L8 1H3V8H-3V1H-8Z" transform="translate(12 0) {turn}"/>
-    </g>
+// A mark that someone stands on has its label on a tag at their feet, which is drawn over them.
+pub view MarkTag(member: Member, pose: Pose, state: MarkState) {
+  <g
+    class="mark-tag {state.name}"
+    data-who={member.name}
+    transform="{layout.place(pose.spot)} translate(28 12) scale(0.92)"
+    style.color={member.color}
+  >
+    <rect x="-23" y="-14" width="48" height="28" rx="8"/>
+    <Label member={member} facing={pose.facing}/>
+  </g>
+}
+
+// Someone's hat can hide the mark's point, so its label has an arrow too.
+view Label(member: Member, facing: Facing) {
+  <g class="label">
+    <text x="-9" y="9">{member.initial}</text>
+    <path d="M0 -9L8 1H3V8H-3V1H-8Z" transform="translate(12 0) rotate({layout.degrees(facing)})"/>
   </g>
 }
 

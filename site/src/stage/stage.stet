@@ -43,6 +43,7 @@ pub view Stage(dance: Dance, is_moving: Bool, considered: Call?, has_trails: Boo
 
       // The rows are drawn from the back, so that whoever is nearer stands in front.
       for row in 0..green.height { <Row dance={dance} steps={steps} row={row}/> }
+      <MarkTags dance={dance}/>
       if considered is some(call) and not dance.is_finished() {
         <Preview steps={dance.preview(call)}/>
       }
@@ -54,15 +55,20 @@ pub view Stage(dance: Dance, is_moving: Bool, considered: Call?, has_trails: Boo
 
 view Marks(dance: Dance) {
   for i, mark in dance.figure.marks key i {
-    is_covered = dance.dancers.any(dancer => dancer.pose.spot == mark.spot)
-    <ground.Mark
-      member={cast.member(i)}
-      pose={mark}
-      state={
-        if dance.dancers[i].pose == mark { :met } else if is_covered { :covered } else { :free }
-      }
-    />
+    <ground.Mark member={cast.member(i)} pose={mark} state={mark_state(dance, i)}/>
   }
+}
+
+view MarkTags(dance: Dance) {
+  for i, mark in dance.figure.marks if mark_state(dance, i) != :free key i {
+    <ground.MarkTag member={cast.member(i)} pose={mark} state={mark_state(dance, i)}/>
+  }
+}
+
+fn mark_state(dance: Dance, index: Int) -> ground.MarkState {
+  mark = dance.figure.marks[index]
+  if dance.dancers[index].pose == mark { return :met }
+  if dance.dancers.any(dancer => dancer.pose.spot == mark.spot) { :covered } else { :free }
 }
 
 view Row(dance: Dance, steps: [Step], row: Int) {
