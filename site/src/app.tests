@@ -321,3 +321,34 @@ test "on a phone, the tag of a mark that's stood on is in front of the dancer, a
   expect tab.bounding_box(css("{tag} text")).height >= 14.0
   expect tab.bounding_box(css("{tag} path")).height >= 10.0
 }
+
+fn at_edge(tab: BrowserTab, edge: Str) -> List<Text> {
+  wait(500ms)
+  tab.texts(css(".ribbon .edge.{edge} p"))
+}
+
+test "dancers who are scrolled off the ribbon show at that edge, with their lags" {
+  tab = open_muted()
+  tab.resize(390, 800)
+  call_out(tab, "HRB" + "L".repeat(9))
+  expect at_edge(tab, "left") == ["A 10 behind", "C 12 behind"] and at_edge(tab, "right") == []
+  expect tab.texts(css(".ribbon li[data-lag='1'] :is(small, .token)")) == ["12", "B", "1 behind"]
+  (list, ben) = (tab.bounding_box(css(".edge")), tab.bounding_box(css("li[data-lag='1']")))
+  expect 0.0 <= list.x and list.x + list.width <= ben.x and ben.x + ben.width <= 390.0
+
+  tab.scroll_by(css(".ribbon ol"), -1000.0, 0.0)
+  expect at_edge(tab, "left") == [] and at_edge(tab, "right") == ["B 1 behind"]
+  tab.scroll_by(css(".ribbon ol"), 1000.0, 0.0)
+  tab.resize(1440, 800)
+  expect at_edge(tab, "left") == [] and at_edge(tab, "right") == []
+}
+
+test "a side that's hardly behind shows at the right edge, once the ribbon is scrolled back" {
+  tab = open_muted()
+  tab.resize(320, 700)
+  call_out(tab, "L".repeat(12))
+  expect at_edge(tab, "left") == [] and at_edge(tab, "right") == []
+  expect tab.bounding_box(css("li[data-lag='3']")).x >= tab.bounding_box(css(".ribbon ol")).x
+  tab.scroll_by(css(".ribbon ol"), -1000.0, 0.0)
+  expect at_edge(tab, "right") == ["A in time", "B 1 behind", "C 3 behind"]
+}

@@ -3,10 +3,11 @@
 .caption { flex: none; width: 10.5rem; color: var(--muted-foreground); font-size: 0.8rem; line-height: 1.35; }
 .caption strong { display: block; color: var(--foreground); font: 700 1.1rem/1.5 var(--font-heading); }
 
+.frame { position: relative; flex: 1; min-width: 0; }
+
 /* The latest call is on the right, and the older ones scroll away to the left. */
 ol {
   display: flex;
-  flex: 1;
   flex-direction: row-reverse;
   margin: 0;
   padding: 0.65rem 0 0.4rem;
@@ -37,6 +38,24 @@ li > small { color: var(--muted-foreground); font-size: 0.7rem; line-height: 1.3
 
 /* Up to six can share a lag, so their tokens overlap when they must. */
 .tokens { display: grid; grid-auto-columns: minmax(0, 1.5rem); grid-auto-flow: column; place-items: end center; max-width: 3rem; }
+
+/* All six can be past one edge, and their rows then shrink to fit. */
+.edge {
+  position: absolute;
+  top: 0;
+  display: grid;
+  grid-auto-rows: minmax(0, 1.4rem);
+  align-content: center;
+  gap: 1px;
+  height: 6.3rem;
+  padding: 0.15rem 0.2rem;
+  background: var(--panel);
+  pointer-events: none;
+}
+
+.edge.left { left: 0; border-right: 1px solid var(--rule); }
+.edge.right { right: 0; border-left: 1px solid var(--rule); }
+.edge p { align-content: center; border-radius: 0.7rem; color: white; font-size: 0.72rem; line-height: 1; text-align: center; white-space: nowrap; }
 
 @media (max-width: 56rem) {
   .ribbon { padding-inline: 0.4rem; }
