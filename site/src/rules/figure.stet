@@ -16,6 +16,15 @@ pub fn Figure.is_formed(self, dancers: [Dancer]) -> Bool {
   dancers.map(dancer => dancer.pose) == @marks
 }
 
+// Two figures are the same dance even if their obstacles were set out in a different order.
+pub fn Figure.is_same(self, other: Figure) -> Bool {
+  (@green.width, @green.height) == (other.green.width, other.green.height)
+    and @start == other.start
+    and @marks == other.marks
+    and @green.obstacles.all(obstacle => other.green.obstacles.has(obstacle))
+    and other.green.obstacles.all(obstacle => @green.obstacles.has(obstacle))
+}
+
 // Reads a drawing that has the start on the left of a bar, and the formation on its right. A spot
 // is `..` if it's empty, a dancer's initial and an arrow, as in `A>`, or one of the props below.
 pub fn from_drawing(drawing: Str) -> Figure {
