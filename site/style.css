@@ -56,6 +56,10 @@ main {
 
 .heading { display: grid; grid-area: heading; grid-template-columns: 1fr auto; gap: 0.4rem 0.75rem; }
 .heading h2 { font-size: 1.6rem; line-height: 1.15; }
+
+/* A player's title keeps its spaces, and may be one long word. */
+.title { overflow-wrap: anywhere; white-space: pre-wrap; }
+
 .advice { grid-column: 1 / -1; line-height: 1.4; }
 
 .eyebrow {
@@ -76,6 +80,8 @@ main {
 .remarks button { flex: none; }
 .commentary { flex: 1; font: italic 1rem/1.3 var(--font-heading); }
 .commentary.hint { padding-left: 0.6rem; border-left: 4px solid #e3a81c; font-style: normal; font-weight: 700; }
+
+.toast { overflow-wrap: anywhere; }
 
 .tip { color: var(--muted-foreground); font-size: 0.8rem; }
 

@@ -16,6 +16,7 @@ import ./panels/ribbon { Ribbon }
 import ./panels/roster { Roster }
 import ./rules/commentary
 import ./rules/programme
+import ./sharing
 import ./show
 import ./stage/stage { Stage }
 
@@ -97,13 +98,27 @@ view Remarks() {
 view Heading() {
   <div class="heading">
     <div>
-      <p class="eyebrow">"Dance {game.piece.number()} of {programme.pieces.size}"</p>
-      <h2>{game.piece.title}</h2>
+      <p class="eyebrow">
+        if game.piece.number() is some(number) {
+          "Dance {number} of {programme.pieces.size}"
+        } else {
+          "One of your dances"
+        }
+      </p>
+      <h2 class="title">{game.piece.title}</h2>
     </div>
     <p class="tally">
       <strong>{game.current.history.size.with_noun("call", "calls")}</strong>
       <span>"par {game.piece.par}"</span>
     </p>
-    <p class="advice">{game.piece.advice}</p>
+    <p class="advice">
+      if game.piece.is_own() {
+        <button class="small" on.click={sharing.copy_puzzle_link()}>
+          <Icon name={icons.link}/>"Copy puzzle link"
+        </button>
+      } else {
+        {game.piece.advice}
+      }
+    </p>
   </div>
 }

@@ -1,10 +1,12 @@
 // Helpers that play the page, and read back what it draws.
-import test_tabs { BrowserTab, css, open_tab }
+import test_tabs { BrowserTab, css, open_tab, wait }
 import ./rules/answers { called }
+import ./rules/link
+import ./rules/puzzle { Puzzle }
 
 // The simulated browser has no sound, so a test that left it on would move to Chromium.
-pub fn open_muted(address: Str = "/") -> BrowserTab {
-  tab = open_tab(address)
+pub fn open_muted(address: Str = "/", browser: Str = "tab") -> BrowserTab {
+  tab = open_tab(address, browser: browser)
   tab.store(:local, "dancers-a-beat-behind.sound", "false")
   tab
 }
@@ -16,6 +18,27 @@ pub fn call_out(tab: BrowserTab, letters: Str) {
 pub fn choose(tab: BrowserTab, label: Str) {
   tab.click("Dances")
   tab.click(label)
+}
+
+pub fn link_to(sent: Puzzle) -> Text { "/?puzzle={link.write(sent)}" }
+
+// Follows a link, and waits for its par to be worked out.
+pub fn follow(tab: BrowserTab, address: Str) {
+  tab.visit(address)
+  wait(100ms)
+}
+
+pub fn title(tab: BrowserTab) -> Text { tab.texts(css(".heading h2")).join("") }
+
+// Leaves out the button that dismisses each.
+pub fn toasts(tab: BrowserTab) -> Text { tab.texts(css(".toast")).join(" ").replace(" ×", "") }
+
+// Returns the cards under "Your dances", such as "Twins: Par 4 · best 4".
+pub fn your_dances(tab: BrowserTab) -> List<Text> {
+  tab.click("Dances")
+  (titles, pars) = (tab.texts(css(".own strong")), tab.texts(css(".own small")))
+  tab.click("Close")
+  List.filled_by(titles.size, i => "{titles[i]}: {pars[i]}")
 }
 
 // Returns a drawn pose as its column, its row and an arrow, such as "2,0v".

@@ -1,12 +1,16 @@
-// What the browser keeps: the player's progress, which tabs share, and this tab's own attempts and
-// links.
+// What the browser keeps: the player's progress and dances, which tabs share, and this tab's own
+// attempts and links.
+import page
 import storage
 import ./rules/attempts { Attempts }
 import ./rules/calls { Call }
 import ./rules/dance { Dance }
+import ./rules/figure { Figure }
 import ./rules/friends { Friends }
 import ./rules/programme { Piece }
 import ./rules/progress { Progress }
+import ./rules/puzzle { Solved }
+import ./rules/repertoire { Repertoire }
 
 live slot = storage.slot("dancers-a-beat-behind", Progress {})
 
@@ -16,9 +20,23 @@ live attempts =
 
 live friends = storage.slot("dancers-a-beat-behind.friends", Friends {}, area: :session)
 
-pub fn latest_piece() -> Piece {
-  programme.find(@slot.value.latest_piece) else programme.pieces[0]
+live own = storage.slot("dancers-a-beat-behind.own", Repertoire {})
+pub live own_pieces = @own.value.pieces()
+
+pub fn find(id: Str) -> Piece? {
+  programme.find(id) else try @own_pieces.first_where(piece => piece.id == id)
 }
+
+pub fn twin_of(figure: Figure) -> Piece? { @own.value.twin_of(figure) }
+
+// Returns the piece and whether it's new, since another tab may just have added the same dance.
+pub fn add(solved: Solved) -> (Piece, Bool) {
+  id = page.uuid()
+  piece = @own.change(it => it.add(id, solved))
+  (piece, piece.id == id)
+}
+
+pub fn latest_piece() -> Piece { find(@slot.value.latest_piece) else programme.pieces[0] }
 
 pub fn best_dance(piece: Piece) -> Dance? { @slot.value.best_dance(piece) }
 

@@ -12,7 +12,7 @@ test "a finished dance can be copied as a link" {
 }
 
 // Returns where a pasted link leads on its site. A friend's browser can't follow one that has none.
-fn path_on_site(link: Str) -> Text {
+pub fn path_on_site(link: Str) -> Text {
   (scheme, rest) = link.cut_text("://")
   (host, path) = (rest else "").cut('/')
   expect scheme is "http" | "https" and not host.is_empty()

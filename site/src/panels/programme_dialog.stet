@@ -26,6 +26,16 @@ pub view ProgrammeDialog(on.close) {
     <ol>
       for piece in programme.pieces { <Card piece={piece} on.choose={on.close()}/> }
     </ol>
+    <section class="own" aria-label="Your dances">
+      <header><h3>"Your dances"</h3></header>
+      if saved.own_pieces.is_empty() {
+        <p class="muted">"None yet. Dances that you make, or that friends send, are kept here."</p>
+      } else {
+        <ol>
+          for piece in saved.own_pieces { <Card piece={piece} on.choose={on.close()}/> }
+        </ol>
+      }
+    </section>
   </dialog.Dialog>
 }
 
@@ -45,7 +55,9 @@ view Card(piece: Piece, on.choose) {
       }
     >
       <Thumbnail figure={piece.figure}/>
-      <strong>"{piece.number()}. {piece.title}"</strong>
+      <strong class="title">
+        if piece.number() is some(number) { "{number}. {piece.title}" } else { {piece.title} }
+      </strong>
       <small>
         "Par {piece.par}" if best is some(danced) { " · best {danced.history.size}" }
       </small>

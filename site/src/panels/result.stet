@@ -2,6 +2,7 @@
 import ../game
 import ../rules/award
 import ../rules/words
+import ../saved
 import ../sharing
 import ./friend { Friend }
 import ./rosette { Rosette }
@@ -32,7 +33,7 @@ pub view Result(on.browse) {
       </div>
     </div>
     <fieldset class="choices" disabled={not @is_ready}>
-      if game.piece.next() is some(next) {
+      if game.piece.next(saved.own_pieces) is some(next) {
         <button class="primary" on.click={game.open(next)}>"Next dance"</button>
       } else {
         <button class="primary" on.click={on.browse()}>"Your rosettes"</button>

@@ -7,12 +7,16 @@ pub data Piece { key id: Text, title: Text, par: Int, advice: Text, figure: Figu
 
 pub fn find(id: Str) -> Piece? { pieces.first_where(piece => piece.id == id) }
 
-// Returns the piece's place in the programme, counting from 1.
-pub fn Piece.number(self) -> Int {
-  1 + (pieces.find_where(piece => piece.id == @id) else panic("it isn't in the programme"))
-}
+// Returns the piece's place in the programme, counting from 1, or none if it's the player's own.
+pub fn Piece.number(self) -> Int? { 1 + (try pieces.find_where(piece => piece.id == @id)) }
 
-pub fn Piece.next(self) -> Piece? { pieces.get(@number()) }
+pub fn Piece.is_own(self) -> Bool { @number() is none }
+
+// The twelve follow one another, and so do the player's own, but neither leads into the other.
+pub fn Piece.next(self, own: [Piece]) -> Piece? {
+  if @number() is some(number) { return pieces.get(number) }
+  own.get(1 + (try own.find_where(piece => piece.id == @id)))
+}
 
 pub const pieces: List<Piece> = [
   Piece {

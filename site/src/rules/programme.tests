@@ -44,6 +44,6 @@ test "nobody starts face to face, where a clash would be expected" {
 }
 
 test "the pieces follow one another to the end" {
-  expect pieces[0].number() == 1 and pieces[0].next()?.id == "country-gardens"
-  expect pieces[11].number() == 12 and pieces[11].next() is none
+  expect pieces[0].number() == 1 and pieces[0].next([])?.id == "country-gardens"
+  expect pieces[11].number() == 12 and pieces[11].next([]) is none
 }

@@ -2,6 +2,7 @@
 import json { Json }
 import ./calls
 import ./dance { Dance }
+import ./figure { Figure }
 import ./programme { Piece }
 
 // `best` has the written calls of the shortest finish of each piece, by the piece's id.
@@ -23,7 +24,12 @@ pub fn finished_dance(piece: Piece, letters: Str) -> Dance? {
     if is_finish_of(piece, danced) and letters == calls.write(danced.history) { result == danced }
   }
 
-  danced = dance.replay(piece.figure, try calls.read(letters))
+  finish_of(piece.figure, letters)
+}
+
+// The same, for a figure that isn't a piece yet.
+pub fn finish_of(figure: Figure, letters: Str) -> Dance? {
+  danced = dance.replay(figure, try calls.read(letters))
   if danced.is_finished() { danced } else { none }
 }
 

@@ -1,4 +1,5 @@
 // A dance that a player has made, as it's saved and sent, and the working out of its par.
+import bytes { Bytes }
 import unicode
 import ./calls { Call }
 import ./dance { Dance }
@@ -13,6 +14,7 @@ pub const longest_title = 40
 
 // One that comes from a link or a save may break any limit, and may have no answer.
 pub data Puzzle { title: Text, start: Setup, marks: List<Pose> }
+pub Puzzle is Bytes
 
 pub fn of(piece: Piece) -> Puzzle {
   Puzzle { title: piece.title, start: setup.of(piece.figure), marks: piece.figure.marks }

@@ -4,6 +4,7 @@ import ./calls
 import ./dance
 import ./figure { Figure }
 import ./programme { Piece }
+import ./progress
 import ./puzzle { Puzzle, Solved }
 
 // An id is never used again, so a dance that's removed and then made anew has nothing of the old
@@ -23,9 +24,8 @@ fn Kept.piece(self) -> Piece? {
   }
 
   figure = try @puzzle.figure()
-  danced = dance.replay(figure, try calls.read(@answer))
-  if not danced.is_finished() { return none }
-  Piece { id: @id, title: @puzzle.title, par: danced.history.size, advice: "", figure }
+  par = (try progress.finish_of(figure, @answer)).history.size
+  Piece { id: @id, title: @puzzle.title, par, advice: "", figure }
 }
 
 pub fn Repertoire.pieces(self) -> List<Piece> { @kept.filter_map(it => it.piece()) }

@@ -1,0 +1,38 @@
+// Adding a dance to the player's own, which may mean a wait for its par.
+import worker
+import widgets/toasts
+import ./game
+import ./rules/calls { Call }
+import ./rules/dance
+import ./rules/programme { Piece }
+import ./rules/puzzle { Puzzle }
+import ./saved
+
+pub type Origin = puzzle_link | result_link(finish: List<Call>)
+
+// Adds the dance and opens it. Nothing changes until its par is known.
+pub action add(offered: Puzzle, from: Origin) {
+  restart if running
+
+  (piece, is_new) = await find_or_add(offered) else {
+    toasts.show("That dance can’t be finished in 1 to {puzzle.most_calls} calls.", kind: :warning)
+    return
+  }
+
+  if not is_new {
+    toasts.show("You already have that dance, as “{piece.title}”.")
+  }
+
+  match from {
+    :puzzle_link => game.open(piece)
+    :result_link(finish) => game.receive(piece, dance.replay(piece.figure, finish))
+  }
+}
+
+fn find_or_add(offered: Puzzle) -> (Piece, Bool)? {
+  if saved.twin_of(try offered.figure()) is some(twin) { return (twin, false) }
+
+  // A page that has gone offline may be unable to load a worker.
+  solved = await worker.run(() => puzzle.solve(offered)) else puzzle.solve(offered)
+  saved.add(try solved)
+}

@@ -1,0 +1,156 @@
+// Dances that come in links join the player's own, and change nothing else.
+import test_tabs { BrowserTab, css, role, wait }
+import ./reading {
+  call_out, choose, commentary, dancers, follow, link_to, marks, open_muted, ribbon, tally, title,
+  toasts, your_dances,
+}
+import ./rules/answers { made, rhyz }
+import ./rules/green { Obstacle, Spot }
+import ./rules/programme
+import ./sharing { path_on_site }
+
+with test_tabs
+
+const hey = programme.pieces[0].figure
+
+fn copied(tab: BrowserTab, button: Str) -> Text {
+  wait(1s)
+  tab.click(button)
+  path_on_site(tab.copied() else "")
+}
+
+fn check_rhyz(tab: BrowserTab) {
+  expect title(tab) == "Rhyz & <Co> #1 é"
+  expect tab.is_visible(role(:img, "The village green, 4 spots wide and 3 deep"))
+  expect dancers(tab) == "0,2> 3,0v 0,0>" and marks(tab) == "2,2^ 3,2v 1,0^"
+  expect tab.attribute(css(".obstacle"), "transform") == "translate(150 126)"
+}
+
+test "a puzzle link gives a friend the dance, and a result link the finish too" {
+  maker = open_muted()
+  follow(maker, link_to(rhyz))
+  call_out(maker, "HLHRHL")
+  (puzzle_link, result_link) = (copied(maker, "Copy puzzle link"), copied(maker, "Copy link"))
+  expect puzzle_link == link_to(rhyz) and result_link == "{puzzle_link}&calls=HLHRHL"
+
+  tab = open_muted(browser: "friend")
+  follow(tab, puzzle_link)
+  check_rhyz(tab)
+  expect tally(tab) == "0 calls, par 5" and tab.count(css(".friend")) == 0 and toasts(tab) == ""
+  call_out(tab, "HL")
+  follow(tab, result_link)
+  expect toasts(tab) == "You already have that dance, as “{rhyz.title}”."
+
+  stranger = open_muted(browser: "stranger")
+  follow(stranger, result_link)
+  for watcher in [tab, stranger] {
+    check_rhyz(watcher)
+    expect watcher.is_visible("A friend danced this in 6 calls")
+    watcher.click("Watch")
+    wait(10s)
+    expect watcher.is_visible("Beat 6 of 6") and your_dances(watcher) == ["{rhyz.title}: Par 5"]
+  }
+
+  tab.click("Back to your dance")
+  expect ribbon(tab) == ["wait C", "hop", "left B", "next A"]
+  expect tab.is_visible("Your friend took 6 calls.")
+}
+
+test "a link to one of the twelve opens that, with its calls" {
+  tab = open_muted()
+  call_out(tab, "HH")
+  choose(tab, "Trunkles")
+  follow(tab, link_to(made("Mine", hey, "LLLLHHHR")))
+  expect toasts(tab) == "You already have that dance, as “Shepherd’s Hey”."
+  expect tab.is_visible("Dance 1 of 12") and tally(tab) == "2 calls, par 4"
+  expect your_dances(tab) == []
+}
+
+test "a dance that was sent has hints, a half-called dance and a best, and isn't one of the 12" {
+  tab = open_muted()
+  follow(tab, link_to(rhyz))
+  call_out(tab, "HL")
+  tab.reload()
+  expect title(tab) == rhyz.title and tally(tab) == "2 calls, par 5"
+  tab.click("Hint")
+  wait(100ms)
+  expect commentary(tab) == "Try “Turn right”. It leads to a finish on call 5."
+  call_out(tab, "RHL")
+  choose(tab, "Trunkles")
+  tab.click("Dances")
+  expect tab.is_visible("0 of 12 danced") and tab.is_visible(role(:img, "Gold rosette"))
+  tab.click("Watch your best {rhyz.title}")
+  wait(10s)
+  expect tab.is_visible("Beat 5 of 5") and dancers(tab) == marks(tab)
+}
+
+test "Next dance follows the order of the player's dances, and ends with them" {
+  tab = open_muted()
+  for (name, letters) in [("One", "HH"), ("Two", "LL")] {
+    follow(tab, link_to(made(name, hey, letters)))
+  }
+
+  choose(tab, "One")
+  call_out(tab, "HH")
+  wait(1s)
+  tab.click("Next dance")
+  expect title(tab) == "Two" and tally(tab) == "0 calls, par 2"
+  call_out(tab, "LL")
+  expect tab.is_visible("Your rosettes") and not tab.is_visible("Next dance")
+}
+
+fn bad_links() -> List<(Text, Text)> {
+  var on_sheep = copy rhyz, wide = copy rhyz, shut_in = copy rhyz
+  on_sheep.start.poses[1].spot = Spot { x: 1, y: 1 }
+  wide.start.green.width = 7
+  for spot in [Spot { x: 0, y: 1 }, Spot { x: 1, y: 2 }] {
+    shut_in.start.green.obstacles.push(Obstacle { spot, prop: :barrel })
+  }
+
+  against_rules = "That link’s dance breaks the rules for making one."
+  damaged = "That link is damaged. Ask for it to be sent again."
+  [
+    (link_to(on_sheep), against_rules),
+    (link_to(wide), against_rules),
+    (link_to(shut_in), "That dance can’t be finished in 1 to 9 calls."),
+    ("{link_to(rhyz)}&calls=HLH", "That link doesn’t hold a finished dance."),
+    ("{link_to(rhyz)}&calls=", "That link doesn’t hold a finished dance."),
+    (link_to(Puzzle { ..rhyz, title: "x".repeat(41) }), against_rules),
+    (link_to(Puzzle { ..rhyz, title: " " }), against_rules),
+    (link_to(Puzzle { ..rhyz, marks: rhyz.start.poses }), against_rules),
+    (link_to(rhyz)[..90], damaged),
+    ("/?puzzle=", damaged),
+  ]
+}
+
+fn all_saved(tab: BrowserTab) -> List<Text?> {
+  tab.stored_keys(:local).map(key => tab.stored(:local, key))
+    + tab.stored_keys(:session).map(key => tab.stored(:session, key))
+}
+
+test "a bad link is refused with a sentence, and changes nothing" {
+  set_time_limit(120s)
+  tab = open_muted()
+  follow(tab, link_to(made("Mine", hey, "HH")))
+  call_out(tab, "HH")
+  tab.press("r")
+  call_out(tab, "L")
+  before = all_saved(tab)
+  for (address, reason) in bad_links() {
+    follow(tab, address)
+    expect toasts(tab) == reason and all_saved(tab) == before
+    expect title(tab) == "Mine" and tally(tab) == "1 call, par 2"
+  }
+
+  expect your_dances(tab) == ["Mine: Par 2 · best 2"]
+}
+
+test "tabs that are sent dances at the same time keep them all, and each just once" {
+  tabs = [open_muted(), open_muted(), open_muted()]
+  for i, sent in [rhyz, made("Mine", hey, "HH"), rhyz] { tabs[i].visit(link_to(sent)) }
+  wait(1s)
+  expect tabs.map(tab => title(tab)) == [rhyz.title, "Mine", rhyz.title]
+  for tab in tabs {
+    expect your_dances(tab).sorted() == ["Mine: Par 2", "{rhyz.title}: Par 5"]
+  }
+}
