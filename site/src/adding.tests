@@ -154,3 +154,14 @@ test "tabs that are sent dances at the same time keep them all, and each just on
     expect your_dances(tab).sorted() == ["Mine: Par 2", "{rhyz.title}: Par 5"]
   }
 }
+
+test "one call is told in the singular" {
+  tab = open_muted()
+  follow(tab, "{link_to(made("Twins", hey, "H"))}&calls=H")
+  expect tab.is_visible("A friend danced this in 1 call")
+  tab.click("Try it yourself")
+  expect tab.is_visible("Your friend took 1 call.")
+  call_out(tab, "H")
+  expect tab.is_visible("Danced in 1 call")
+  expect tab.is_visible("Your 1 call is as many as your friend’s 1.")
+}

@@ -16,6 +16,7 @@ import ./panels/ribbon { Ribbon }
 import ./panels/roster { Roster }
 import ./rules/commentary
 import ./rules/programme
+import ./rules/words
 import ./sharing
 import ./show
 import ./stage/stage { Stage }
@@ -67,7 +68,7 @@ view Desk() {
       <Player/>
     } else {
       if game.friends_dance is some(sent) {
-        <Friend remark="Your friend took {sent.history.size} calls."/>
+        <Friend remark="Your friend took {words.calls(sent.history.size)}."/>
       }
       <Roster dance={game.current}/>
       <p class="tip for-keys">

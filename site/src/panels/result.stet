@@ -22,7 +22,7 @@ pub view Result(on.browse) {
     <div class="verdict">
       <Rosette award={award.earned(count, game.piece.par)}/>
       <div>
-        <h3>"Danced in {count} calls"</h3>
+        <h3>"Danced in {words.calls(count)}"</h3>
         <p>
           if count == game.piece.par {
             "Perfect. It can’t be done in fewer."
@@ -52,7 +52,7 @@ pub view Result(on.browse) {
 // This takes the result's place when the dance came in a link.
 pub view Challenge() {
   <section class="result panel">
-    <h3>"A friend danced this in {game.current.history.size} calls"</h3>
+    <h3>"A friend danced this in {words.calls(game.current.history.size)}"</h3>
     <p>"Watch how they did it, or see if you can match it first."</p>
     <div class="choices">
       <button class="primary" on.click={game.start_again()}>"Try it yourself"</button>

@@ -6,6 +6,10 @@ pub fn lag(count: Int) -> Text {
   if count == 0 { "in time" } else { "{count} behind" }
 }
 
+pub fn calls(count: Int) -> Text {
+  if count == 1 { "1 call" } else { "{count} calls" }
+}
+
 pub fn cue(next: Cue) -> Text {
   match next {
     :waits => "Waits"
@@ -32,5 +36,5 @@ pub fn against_friend(own: Int, friends: Int) -> Text {
     "as many as"
   }
 
-  "Your {own} calls are {comparison} your friend’s {friends}."
+  "Your {calls(own)} {if own == 1 { "is" } else { "are" }} {comparison} your friend’s {friends}."
 }
