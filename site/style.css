@@ -81,7 +81,7 @@ main {
 .commentary { flex: 1; font: italic 1rem/1.3 var(--font-heading); }
 .commentary.hint { padding-left: 0.6rem; border-left: 4px solid #e3a81c; font-style: normal; font-weight: 700; }
 
-.toast { overflow-wrap: anywhere; }
+.toast, dialog.confirm { overflow-wrap: anywhere; }
 
 .tip { color: var(--muted-foreground); font-size: 0.8rem; }
 

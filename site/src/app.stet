@@ -1,6 +1,7 @@
 // A puzzle in which the player calls steps to morris dancers who lag by different counts.
 import icons { Icon }
 import site
+import widgets/dialog
 import widgets/toasts
 import ./game
 import ./keys
@@ -35,6 +36,7 @@ view Page() {
       <Desk/>
     </main>
     <toasts.ToastList/>
+    <dialog.ConfirmDialog/>
     if @is_reading_help { <HelpDialog on.close={@is_reading_help = false}/> }
     if @is_browsing { <ProgrammeDialog on.close={@is_browsing = false}/> }
   </div>

@@ -78,6 +78,15 @@ pub fn open(chosen: Piece) {
   saved.note_visit(chosen)
 }
 
+// It may have been removed in this tab, or in another.
+task leave_removed_piece {
+  run while saved.find(@piece.id) is none
+
+  first = programme.pieces[0]
+  load(first, saved.attempt(first), :attempt)
+  saved.note_visit(first)
+}
+
 pub fn return_to_attempt() {
   switch_to(saved.attempt(@piece), :attempt)
   saved.note_visit(@piece)

@@ -36,6 +36,13 @@ pub fn add(solved: Solved) -> (Piece, Bool) {
   (piece, piece.id == id)
 }
 
+pub fn remove(piece: Piece) {
+  @own.change(it => it.remove(piece.id))
+  @slot.change(it => it.forget(piece))
+  @attempts.change(it => it.forget(piece))
+  @friends.change(it => it.forget(piece))
+}
+
 pub fn latest_piece() -> Piece { find(@slot.value.latest_piece) else programme.pieces[0] }
 
 pub fn best_dance(piece: Piece) -> Dance? { @slot.value.best_dance(piece) }

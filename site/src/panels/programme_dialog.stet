@@ -26,7 +26,7 @@ pub view ProgrammeDialog(on.close) {
     <ol>
       for piece in programme.pieces { <Card piece={piece} on.choose={on.close()}/> }
     </ol>
-    <section class="own" aria-label="Your dances">
+    <section class="own" aria-label="Your dances" tabindex="-1">
       <header><h3>"Your dances"</h3></header>
       if saved.own_pieces.is_empty() {
         <p class="muted">"None yet. Dances that you make, or that friends send, are kept here."</p>
@@ -75,7 +75,28 @@ view Card(piece: Piece, on.choose) {
         <Icon name={icons.play}/>
       </button>
     }
+    if piece.is_own() {
+      <button
+        class="small remove"
+        aria-label="Remove {piece.title}"
+        on.click={ask_to_remove(piece)}
+      >
+        <Icon name={icons.trash_2}/>"Remove"
+      </button>
+    }
   </li>
+}
+
+action ask_to_remove(piece: Piece) {
+  skip if running
+
+  is_sure = await dialog.confirm(
+    "Remove “{piece.title}”?",
+    detail: "Your best, your calls and any friend’s dance of it go too.",
+    accept: "Remove",
+    is_destructive: true,
+  )
+  if is_sure { saved.remove(piece) }
 }
 
 view Thumbnail(figure: Figure) {

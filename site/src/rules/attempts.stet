@@ -28,3 +28,12 @@ pub fn Attempts.keep(edit self, piece: Piece, danced: Dance) {
 
   @letters[piece.id] = calls.write(danced.history)
 }
+
+pub fn Attempts.forget(edit self, piece: Piece) {
+  claim @resume(piece).is_empty()
+  claim every other: Piece {
+    if other.id != piece.id { @resume(other) == (old self).resume(other) }
+  }
+
+  _ = @letters.swap_remove(piece.id)
+}

@@ -27,3 +27,12 @@ pub fn Friends.keep(edit self, piece: Piece, sent: Dance) {
 
   @letters[piece.id] = calls.write(sent.history)
 }
+
+pub fn Friends.forget(edit self, piece: Piece) {
+  claim @dance_of(piece) is none
+  claim every other: Piece {
+    if other.id != piece.id { @dance_of(other) == (old self).dance_of(other) }
+  }
+
+  _ = @letters.swap_remove(piece.id)
+}

@@ -63,6 +63,15 @@ pub fn Progress.record(edit self, piece: Piece, danced: Dance) {
   @best[piece.id] = calls.write(danced.history)
 }
 
+pub fn Progress.forget(edit self, piece: Piece) {
+  claim @best_dance(piece) is none
+  claim every other: Piece {
+    if other.id != piece.id { @best_dance(other) == (old self).best_dance(other) }
+  }
+
+  _ = @best.swap_remove(piece.id)
+}
+
 fn is_finish_of(piece: Piece, danced: Dance) -> Bool {
   danced.figure == piece.figure and danced.is_finished()
 }

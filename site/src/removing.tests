@@ -1,0 +1,76 @@
+// Removing a dance forgets all about it, and nothing about any other.
+import test_tabs { BrowserTab, css, wait }
+import ./reading { call_out, choose, follow, link_to, open_muted, tally, title, your_dances }
+import ./rules/answers { made }
+import ./rules/programme
+
+with test_tabs
+
+const hey = programme.pieces[0].figure
+
+// Leaves the dance open with a best, a friend's dance and a half-called one.
+fn settle_in(tab: BrowserTab, name: Str, letters: Str) {
+  follow(tab, "{link_to(made(name, hey, letters))}&calls={letters}")
+  tab.click("Try it yourself")
+  call_out(tab, letters)
+  tab.press("r")
+  call_out(tab, "R")
+}
+
+fn remove(tab: BrowserTab, name: Str, answer: Str = "Remove") {
+  tab.click("Dances")
+  tab.click("Remove {name}")
+  expect tab.is_visible("Remove “{name}”?")
+  tab.click(css(".confirm button", text: answer))
+  tab.click("Close")
+}
+
+test "Remove asks first, and then forgets just that dance" {
+  tab = open_muted()
+  call_out(tab, "HH")
+  settle_in(tab, "Two", "LL")
+  settle_in(tab, "One", "HH")
+  remove(tab, "One", answer: "Cancel")
+  expect your_dances(tab) == ["Two: Par 2 · best 2", "One: Par 2 · best 2"]
+  expect title(tab) == "One" and tally(tab) == "1 call, par 2"
+
+  remove(tab, "One")
+  expect title(tab) == "Shepherd’s Hey" and tally(tab) == "2 calls, par 4"
+  expect your_dances(tab) == ["Two: Par 2 · best 2"]
+  for text in [
+    tab.stored(:local, "dancers-a-beat-behind"),
+    tab.stored(:session, "dancers-a-beat-behind.friends"),
+  ] {
+    expect text is some(saved) and saved.contains(`"LL"`) and not saved.contains(`"HH"`)
+  }
+
+  follow(tab, link_to(made("One", hey, "HH")))
+  expect tally(tab) == "0 calls, par 2" and tab.count(css(".friend")) == 0
+  expect your_dances(tab) == ["Two: Par 2 · best 2", "One: Par 2"]
+  choose(tab, "Two")
+  expect tally(tab) == "1 call, par 2" and tab.is_visible("Your friend took 2 calls.")
+}
+
+test "removing a dance that isn't open leaves the open one, with its redo" {
+  tab = open_muted()
+  settle_in(tab, "One", "HH")
+  settle_in(tab, "Two", "LL")
+  tab.press("z")
+  remove(tab, "One")
+  tab.press("y")
+  expect title(tab) == "Two" and tally(tab) == "1 call, par 2"
+}
+
+test "a dance that another tab removes closes here too, and comes back with nothing" {
+  (tab, other) = (open_muted(), open_muted())
+  for name in ["One", "Again"] {
+    settle_in(tab, name, "HH")
+    remove(other, name)
+    wait(100ms)
+    expect title(tab) == "Shepherd’s Hey" and your_dances(tab) == []
+  }
+
+  follow(tab, link_to(made("One", hey, "HH")))
+  expect tally(tab) == "0 calls, par 2" and tab.count(css(".friend")) == 0
+  expect your_dances(other) == ["One: Par 2"]
+}
