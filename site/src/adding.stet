@@ -29,10 +29,26 @@ pub action add(offered: Puzzle, from: Origin) {
   }
 }
 
+pub live is_working = add.running
+
+pub fn cancel() { add.stop() }
+
 fn find_or_add(offered: Puzzle) -> (Piece, Bool)? {
   if saved.twin_of(try offered.figure()) is some(twin) { return (twin, false) }
+  await sleep(Pace.delay())
 
   // A page that has gone offline may be unable to load a worker.
   solved = await worker.run(() => puzzle.solve(offered)) else puzzle.solve(offered)
   saved.add(try solved)
+}
+
+// A test's worker always answers in 10 ms, so a test of a slow device adds its wait through this.
+pub port Pace {
+  delay() -> Duration
+}
+
+pub data FullSpeed {}
+
+pub FullSpeed is Pace {
+  fn delay(self) -> Duration { 0s }
 }

@@ -73,7 +73,6 @@ test "a dance that was sent has hints, a half-called dance and a best, and isn't
   tab.reload()
   expect title(tab) == rhyz.title and tally(tab) == "2 calls, par 5"
   tab.click("Hint")
-  wait(100ms)
   expect commentary(tab) == "Try “Turn right”. It leads to a finish on call 5."
   call_out(tab, "RHL")
   choose(tab, "Trunkles")
@@ -164,4 +163,30 @@ test "one call is told in the singular" {
   call_out(tab, "H")
   expect tab.is_visible("Danced in 1 call")
   expect tab.is_visible("Your 1 call is as many as your friend’s 1.")
+}
+
+pub data SlowDevice {}
+
+pub SlowDevice is Pace {
+  fn delay(self) -> Duration { 3s }
+}
+
+test "a slow par says that it's working, and can be cancelled" with Pace = SlowDevice {} {
+  tab = open_muted()
+  call_out(tab, "HH")
+  before = all_saved(tab)
+  tab.visit(link_to(rhyz))
+  wait(900ms)
+  expect not tab.is_visible("Working out par…")
+  wait(200ms)
+  expect tab.is_visible("Working out par…")
+  ending = each("button", "escape", "patience")
+  if ending == "button" { tab.click("Cancel") } else if ending == "escape" { tab.press("escape") }
+  wait(5s)
+  expect not tab.is_visible("Working out par…") and toasts(tab) == ""
+  if ending == "patience" {
+    check_rhyz(tab)
+  } else {
+    expect tally(tab) == "2 calls, par 4" and all_saved(tab) == before
+  }
 }

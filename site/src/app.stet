@@ -3,6 +3,7 @@ import icons { Icon }
 import site
 import widgets/dialog
 import widgets/toasts
+import ./adding
 import ./game
 import ./keys
 import ./looking
@@ -15,6 +16,7 @@ import ./panels/programme_dialog { ProgrammeDialog }
 import ./panels/result { Challenge, Result }
 import ./panels/ribbon { Ribbon }
 import ./panels/roster { Roster }
+import ./panels/working_dialog { WorkingDialog }
 import ./rules/commentary
 import ./rules/programme
 import ./rules/words
@@ -23,6 +25,8 @@ import ./show
 import ./stage/stage { Stage }
 
 const config = site.Config { base: "./" }
+
+with adding.Pace = adding.FullSpeed {}
 
 var is_browsing = false
 var is_reading_help = false
@@ -39,6 +43,7 @@ view Page() {
     <dialog.ConfirmDialog/>
     if @is_reading_help { <HelpDialog on.close={@is_reading_help = false}/> }
     if @is_browsing { <ProgrammeDialog on.close={@is_browsing = false}/> }
+    if adding.is_working { <WorkingDialog/> }
   </div>
 }
 
