@@ -11,7 +11,7 @@ pub type Dance {
   pub readonly dancers: List<Dancer>,
   pub readonly beats: List<List<Step>>,
 }
-  claim @beats.size == @history.size and @dancers.size == @figure.marks.size
+  claim @beats.size == @history.size and @dancers.size == @figure.start.size
   claim every dancer in @dancers { dancer.lag >= 0 and @figure.green.is_open(dancer.pose.spot) }
   claim every i, one in @dancers {
     every j, other in @dancers { i == j or one.pose.spot != other.pose.spot }
@@ -70,7 +70,7 @@ pub fn replay(figure: Figure, history: [Call]) -> Dance {
 }
 
 pub fn Dance.is_finished(self) -> Bool {
-  claim result == every i, dancer in @dancers { dancer.pose == @figure.marks[i] }
+  claim result == every i, dancer in @dancers { @figure.marks.get(i) == dancer.pose }
 
   @figure.is_formed(@dancers)
 }
@@ -150,11 +150,11 @@ pub fn Dance.rewound_to(self, beats: Int) -> Dance {
 
 // Returns how many dancers are on their marks, and facing the right way.
 pub fn Dance.placed_count(self) -> Int {
-  claim result == range_list(0, @dancers.size).count(i => @dancers[i].pose == @figure.marks[i])
+  claim result == range_list(0, @figure.marks.size).count(i => @dancers[i].pose == @figure.marks[i])
 
   var count = 0
-  for i, dancer in @dancers {
-    if dancer.pose == @figure.marks[i] { count += 1 }
+  for i, mark in @figure.marks {
+    if @dancers[i].pose == mark { count += 1 }
   }
 
   count

@@ -3,9 +3,10 @@ import ./beat { Dancer }
 import ./cast { Member }
 import ./green { Facing, Green, Obstacle, Pose, Prop, Spot }
 
-// Each dancer has one mark in the formation, at the same index.
+// Each dancer has one mark in the formation, at the same index. A draft's figure has no marks yet,
+// and so is never formed.
 pub data Figure { green: Green, start: List<Dancer>, marks: List<Pose> }
-  where marks.size == start.size and beat.is_sound(green, start)
+  where (marks.size == start.size or marks.is_empty()) and beat.is_sound(green, start)
 
 pub fn Figure.is_formed(self, dancers: [Dancer]) -> Bool {
   claim result
