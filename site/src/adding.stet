@@ -2,13 +2,14 @@
 import worker
 import widgets/toasts
 import ./game
+import ./making
 import ./rules/calls { Call }
 import ./rules/dance
 import ./rules/programme { Piece }
 import ./rules/puzzle { Puzzle }
 import ./saved
 
-pub type Origin = puzzle_link | result_link(finish: List<Call>)
+pub type Origin = draft | puzzle_link | result_link(finish: List<Call>)
 
 // Adds the dance and opens it. Nothing changes until its par is known.
 pub action add(offered: Puzzle, from: Origin) {
@@ -24,6 +25,10 @@ pub action add(offered: Puzzle, from: Origin) {
   }
 
   match from {
+    :draft => {
+      making.note_kept(offered)
+      game.open(piece)
+    }
     :puzzle_link => game.open(piece)
     :result_link(finish) => game.receive(piece, dance.replay(piece.figure, finish))
   }

@@ -7,9 +7,11 @@ import ./adding
 import ./game
 import ./keys
 import ./looking
+import ./making
 import ./panels/call_pad { CallPad }
 import ./panels/friend { Friend }
 import ./panels/help_dialog { HelpDialog }
+import ./panels/maker { Maker }
 import ./panels/masthead { Masthead }
 import ./panels/player { Player }
 import ./panels/programme_dialog { ProgrammeDialog }
@@ -35,9 +37,13 @@ view Page() {
   <div class="page" on.keydown={keys.press(event)} on.keyup={keys.release(event)}>
     <Masthead on.browse={@is_browsing = true} on.help={@is_reading_help = true}/>
     <main>
-      <Heading/>
-      <Scene/>
-      <Desk/>
+      if making.open is some(draft) {
+        <Maker draft={draft}/>
+      } else {
+        <Heading/>
+        <Scene/>
+        <Desk/>
+      }
     </main>
     <toasts.ToastList/>
     <dialog.ConfirmDialog/>

@@ -1,6 +1,7 @@
 // The dance that is being called.
 import extra/undo
 import ./looking
+import ./making
 import ./rules/calls { Call }
 import ./rules/dance { Dance }
 import ./rules/hint { Hint }
@@ -71,6 +72,7 @@ pub fn start_again() {
 
 // Goes on from where the player left the piece. If it's under way, its undo and redo stay too.
 pub fn open(chosen: Piece) {
+  making.set_aside()
   if chosen.id != @piece.id or @current.is_finished() {
     load(chosen, saved.attempt(chosen), :attempt)
   }
@@ -94,12 +96,14 @@ pub fn return_to_attempt() {
 
 // Performs a dance that was finished earlier.
 pub fn watch(chosen: Piece, calls: [Call]) {
+  making.set_aside()
   load(chosen, calls, :best)
   show.play(0s)
 }
 
 // Someone else's dance waits at the start, so that it isn't given away to one who'd rather try it.
 pub fn receive(chosen: Piece, sent: Dance) {
+  making.set_aside()
   saved.keep_friends_dance(chosen, sent)
   load(chosen, sent.history, :link)
   show.seek(0)
@@ -125,7 +129,7 @@ fn switch_to(calls: [Call], from: Source) {
 }
 
 // A hint may say to undo any of the calls, including those from before the player left the piece.
-fn one_at_a_time(calls: [Call]) -> undo.History<List<Call>> {
+pub fn one_at_a_time(calls: [Call]) -> undo.History<List<Call>> {
   var steps = undo.History<List<Call>>.new()
   for count in 0..calls.size { steps.record(calls[..count]) }
   steps

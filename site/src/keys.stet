@@ -1,7 +1,9 @@
 // The keyboard's shortcuts.
 import widgets/shortcuts { Command }
+import ./caller
 import ./game
 import ./looking
+import ./making
 import ./rules/calls { Call }
 
 pub type Order = call(Call) | preview(Call) | hint | undo | redo | start_again
@@ -15,8 +17,9 @@ const calling: List<Command<Order>> = [
   Command { id: :preview(:back), label: "Preview a hop back", keys: "shift+down" },
   Command { id: :preview(:left), label: "Preview a left turn", keys: "shift+left" },
   Command { id: :preview(:right), label: "Preview a right turn", keys: "shift+right" },
-  Command { id: :hint, label: "Hint", keys: "h" },
 ]
+
+const hinting: List<Command<Order>> = [Command { id: :hint, label: "Hint", keys: "h" }]
 
 const correcting: List<Command<Order>> = [
   Command { id: :undo, label: "Undo", keys: "z" },
@@ -24,7 +27,7 @@ const correcting: List<Command<Order>> = [
   Command { id: :start_again, label: "Start again", keys: "r" },
 ]
 
-pub const all = calling + correcting
+pub const all = calling + hinting + correcting
 
 // These do the same as two of the above, for hands that are used to them.
 const habits: List<Command<Order>> = [
@@ -48,11 +51,16 @@ var held = List<Call>()
 // Whether a call's button that gets the focus was reached by Tab, and not by a click or a tap.
 pub var is_tabbing = false
 
-// Once the dance is over, the arrow keys are left to the page.
-live commands = habits + (if game.current.is_finished() { correcting } else { all })
+// Once the dance is over, or while a green is set out, the arrow keys are left to the page.
+live commands: List<Command<Order>> = match making.open?.doing {
+  none => habits + (if game.current.is_finished() { correcting } else { all })
+  some(:calling) => habits + calling + correcting
+  some(:setting_out) => []
+}
 
 pub fn press(event: KeyEvent) {
   if event.key == "Tab" and not (event.alt or event.ctrl or event.meta) { @is_tabbing = true }
+  if event.in_text_field { return }
   if event.key == "Shift" {
     for step in @held { looking.begin(:arrow_key, step) }
   }
@@ -63,16 +71,16 @@ pub fn press(event: KeyEvent) {
     // preview.
     :call(step) => if not event.repeat and not @held.has(step) {
       @held.push(step)
-      game.call(step)
+      caller.call(step)
     }
     :preview(step) => {
       if not @held.has(step) { @held.push(step) }
       looking.begin(:arrow_key, step)
     }
     :hint => game.ask_for_hint()
-    :undo => game.take_back()
-    :redo => game.redo()
-    :start_again => game.start_again()
+    :undo => caller.take_back()
+    :redo => caller.redo()
+    :start_again => caller.start_again()
   }
 }
 

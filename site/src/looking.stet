@@ -1,5 +1,5 @@
 // Looking at what a call would do. This changes neither the dance nor what's saved.
-import ./game
+import ./caller
 import ./rules/calls { Call }
 import ./rules/looks { Look, Looks, Means }
 
@@ -8,7 +8,7 @@ var under_way = Looks()
 pub live previewed = @under_way.previewed()
 
 pub fn begin(means: Means, call: Call) {
-  if not game.current.is_finished() { @under_way.begin(Look { means, call }) }
+  if caller.is_calling { @under_way.begin(Look { means, call }) }
 }
 
 pub fn end(means: Means, call: Call) { @under_way.end(Look { means, call }) }

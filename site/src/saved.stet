@@ -22,6 +22,7 @@ live friends = storage.slot("dancers-a-beat-behind.friends", Friends {}, area: :
 
 live own = storage.slot("dancers-a-beat-behind.own", Repertoire {})
 pub live own_pieces = @own.value.pieces()
+pub live has_unsaved_pieces = @own.has_failed
 
 pub fn find(id: Str) -> Piece? {
   programme.find(id) else try @own_pieces.first_where(piece => piece.id == id)

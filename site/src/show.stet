@@ -34,6 +34,8 @@ pub fn toggle() {
   if @is_playing { play.stop() } else { play(0s) }
 }
 
+pub fn pause() { play.stop() }
+
 pub fn seek(beat: Int) {
   play.stop()
   move_to(beat)

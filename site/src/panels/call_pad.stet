@@ -1,6 +1,6 @@
 // The buttons that call the steps, laid out like the arrow keys.
 import icons { Icon }
-import ../game
+import ../caller
 import ../keys
 import ../looking
 import ../rules/calls { Call }
@@ -9,10 +9,10 @@ import ./call_icon { CallIcon }
 pub view CallPad() {
   <div class="pad" role="group" aria-label="Calls">
     for call in Call.all { <CallButton call={call}/> }
-    <button class="undo" disabled={not game.can_undo} on.click={game.take_back()}>
+    <button class="undo" disabled={not caller.can_undo} on.click={caller.take_back()}>
       <Icon name={icons.delete}/>"Undo"
     </button>
-    <button class="again" disabled={game.current.history.is_empty()} on.click={game.start_again()}>
+    <button class="again" disabled={not caller.has_calls} on.click={caller.start_again()}>
       <Icon name={icons.skip_back}/>"Start again"
     </button>
   </div>
@@ -62,7 +62,7 @@ view CallButton(call: Call) {
   <button
     class="call call-{call.name}"
     // A click that comes from the keyboard has a count of 0.
-    on.click={if not @is_hold or event.click_count == 0 { game.call(call) }}
+    on.click={if not @is_hold or event.click_count == 0 { caller.call(call) }}
     on.pointerenter={if not event.touch { looking.begin(:mouse, call) }}
     on.pointerleave={if event.touch { lift(event) } else { looking.end(:mouse, call) }}
     on.pointerdown={press(event)}

@@ -2,6 +2,7 @@
 import icons { Icon }
 import widgets/dialog
 import ../game
+import ../making
 import ../rules/award
 import ../rules/cast
 import ../rules/figure { Figure }
@@ -15,6 +16,18 @@ import ./rosette { Rosette }
 pub view ProgrammeDialog(on.close) {
   live danced = programme.pieces.count(piece => saved.best_dance(piece) is not none)
 
+  action make_a_dance() {
+    skip if running
+
+    if making.has_draft {
+      question = "Begin another, and lose the draft that you have?"
+      if not await dialog.confirm(question, accept: "Begin another", is_destructive: true) { return }
+    }
+
+    making.begin()
+    await on.close()
+  }
+
   <dialog.Dialog class="programme" aria-label="The programme" on.close={on.close()}>
     <div class="dialog-top">
       <h2>"The programme"</h2>
@@ -27,7 +40,22 @@ pub view ProgrammeDialog(on.close) {
       for piece in programme.pieces { <Card piece={piece} on.choose={on.close()}/> }
     </ol>
     <section class="own" aria-label="Your dances" tabindex="-1">
-      <header><h3>"Your dances"</h3></header>
+      <header>
+        <h3>"Your dances"</h3>
+        if making.has_draft {
+          <button
+            on.click={
+              making.resume()
+              on.close()
+            }
+          >
+            "Back to your draft"
+          </button>
+        }
+        <button class="primary" on.click={make_a_dance()}>
+          <Icon name={icons.plus}/>"Make a dance"
+        </button>
+      </header>
       if saved.own_pieces.is_empty() {
         <p class="muted">"None yet. Dances that you make, or that friends send, are kept here."</p>
       } else {

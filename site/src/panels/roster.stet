@@ -12,7 +12,9 @@ pub view Roster(dance: Dance) {
   <section class="roster panel">
     <header>
       <h3>"The side"</h3>
-      <p class="placed">"{dance.placed_count()} of {dance.dancers.size} in formation"</p>
+      if not dance.figure.marks.is_empty() {
+        <p class="placed">"{dance.placed_count()} of {dance.dancers.size} in formation"</p>
+      }
     </header>
     <ul>
       for i, dancer in dance.dancers key i {
@@ -20,14 +22,14 @@ pub view Roster(dance: Dance) {
           member={cast.member(i)}
           dancer={dancer}
           cue={dance.cue(dancer.lag)}
-          mark={dance.figure.marks[i]}
+          mark={dance.figure.marks.get(i)}
         />
       }
     </ul>
   </section>
 }
 
-view Line(member: Member, dancer: Dancer, cue: Cue, mark: Pose) {
+view Line(member: Member, dancer: Dancer, cue: Cue, mark: Pose?) {
   <li>
     <Token member={member}/>
     <strong>{member.title}</strong>

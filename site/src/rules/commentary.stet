@@ -6,8 +6,7 @@ import ./motion { Motion }
 
 pub fn of(dance: Dance) -> Text {
   if dance.is_finished() { return "That’s the closing formation. Handkerchiefs up!" }
-  steps =
-    dance.beats.last() else return "Everyone must end on their own mark, facing the way it points."
+  steps = dance.beats.last() else return opening(dance)
   news = [
     tell(steps, step => step.is_clash, "", "clash sticks, and are in time"),
     tell(steps, step => motion.is_stuck(step, steps), "", stuck),
@@ -26,6 +25,14 @@ pub fn of(dance: Dance) -> Text {
       tell(steps, step => motion.of(step) == kind, one, several)
     })
     .join(" ")
+}
+
+fn opening(dance: Dance) -> Str {
+  if dance.figure.marks.is_empty() {
+    "Wherever your calls leave everyone will be the closing formation."
+  } else {
+    "Everyone must end on their own mark, facing the way it points."
+  }
 }
 
 const stuck =

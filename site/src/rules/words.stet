@@ -19,8 +19,8 @@ pub fn cue(next: Cue) -> Text {
 }
 
 // This stands in for the picture, for someone who can't see it.
-pub fn whereabouts(at: Pose, mark: Pose) -> Text {
-  "Stands at {pose(at)}. The mark is at {pose(mark)}."
+pub fn whereabouts(at: Pose, mark: Pose?) -> Text {
+  "Stands at {pose(at)}." + (mark.map(it => " The mark is at {pose(it)}.") else "")
 }
 
 fn pose(at: Pose) -> Text {

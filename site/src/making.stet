@@ -1,0 +1,99 @@
+// The dance that is being made. It has calls of its own, and leaves the game's as they were.
+import storage
+import ./adding
+import ./game
+import ./looking
+import ./rules/calls { Call }
+import ./rules/draft { Draft }
+import ./rules/puzzle
+import ./rules/setup
+import ./saved
+import ./show
+import ./sound
+
+live slot =
+  storage.slot<Draft?>("dancers-a-beat-behind.draft", none, area: :session, shows_notice: false)
+
+pub live has_draft = @slot.value is not none
+
+// The draft, while it's on the page in place of the game.
+pub live open: Draft? = if @slot.value?.is_open == true { @slot.value } else { none }
+
+var changes = game.one_at_a_time(@slot.value?.history else [])
+
+pub live can_undo = @changes.can_undo()
+
+// This is true when the latest change was a call, which is then animated.
+pub var is_moving = false
+
+// Why the latest change was refused, if it was.
+pub var refusal: Text? = none
+
+pub fn begin() {
+  @changes.clear()
+  switch_to(Draft { start: setup.of(game.piece.figure), doing: :calling })
+}
+
+pub fn resume() {
+  switch_to(Draft { ..(@slot.value else return), is_open: true })
+}
+
+pub fn set_aside() { switch_to(Draft { ..(@open else return), is_open: false }) }
+
+pub fn give_up() { switch_to(none) }
+
+pub fn call(step: Call) {
+  current = @open else return
+  if current.is_full() {
+    @refusal = "A dance can have no more than {puzzle.most_calls} calls."
+    return
+  }
+
+  @changes.record(current.history)
+  called = Draft { ..current, history: current.history + [step] }
+  sound.play_latest_beat(called.dance())
+  save(called)
+  @is_moving = true
+}
+
+pub fn take_back() {
+  var current = @open else return
+  if @changes.undo(edit current.history) { save(current) }
+}
+
+pub fn redo() {
+  var current = @open else return
+  if @changes.redo(edit current.history) { save(current) }
+}
+
+pub fn start_again() {
+  var current = @open else return
+  @changes.change(edit current.history, it => it.clear())
+  save(current)
+}
+
+pub fn set_title(title: Str) { save(Draft { ..(@open else return), title }) }
+
+pub fn keep() {
+  current = @open else return
+  if current.objection() is none { adding.add(current.puzzle(), :draft) }
+}
+
+// The draft stays if it has changed while par was worked out, or if the browser couldn't save it.
+pub fn note_kept(kept: puzzle.Puzzle) {
+  if @slot.value?.puzzle() == kept and not saved.has_unsaved_pieces { give_up() }
+}
+
+// The buttons are replaced, and then nothing is heard to leave them.
+fn switch_to(next: Draft?) {
+  looking.end_all()
+  show.pause()
+  save(next)
+  Window.scroll("html", 0, 0)
+}
+
+fn save(next: Draft?) {
+  @slot.set(next)
+  @is_moving = false
+  @refusal = none
+}
