@@ -4,9 +4,9 @@ import ./adding
 import ./game
 import ./looking
 import ./rules/calls { Call }
-import ./rules/draft { Draft }
+import ./rules/draft { Draft, Task }
 import ./rules/puzzle
-import ./rules/setup
+import ./rules/setup { Change }
 import ./saved
 import ./show
 import ./sound
@@ -31,7 +31,7 @@ pub var refusal: Text? = none
 
 pub fn begin() {
   @changes.clear()
-  switch_to(Draft { start: setup.of(game.piece.figure), doing: :calling })
+  switch_to(Draft { start: setup.of(game.piece.figure) })
 }
 
 pub fn resume() {
@@ -41,6 +41,23 @@ pub fn resume() {
 pub fn set_aside() { switch_to(Draft { ..(@open else return), is_open: false }) }
 
 pub fn give_up() { switch_to(none) }
+
+pub fn turn_to(doing: Task) { switch_to(Draft { ..(@open else return), doing }) }
+
+// Returns false if the change is refused. The calls stay, and are danced afresh on the new green.
+pub fn set_out(change: Change) -> ignorable Bool {
+  current = @open else return false
+  var start = copy current.start
+  if start.apply(change) is some(fault) {
+    @refusal = fault.sentence()
+    return false
+  }
+
+  save(Draft { ..current, start })
+  true
+}
+
+pub fn clear_refusal() { @refusal = none }
 
 pub fn call(step: Call) {
   current = @open else return

@@ -11,6 +11,7 @@ with test_tabs
 
 fn draft(tab: BrowserTab, letters: Str) {
   choose(tab, "Make a dance")
+  tab.click("Call the steps")
   call_out(tab, letters)
 }
 

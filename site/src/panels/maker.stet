@@ -8,21 +8,31 @@ import ../rules/puzzle
 import ../rules/words
 import ../stage/stage { Stage }
 import ./call_pad { CallPad }
+import ./remark { Remark }
 import ./ribbon { Ribbon }
 import ./roster { Roster }
+import ./setting_out { SettingOut }
 
 pub view Maker(draft: Draft) {
+  live is_calling = draft.doing == :calling
+
   <div class="heading">
-    <div><p class="eyebrow">"Make a dance"</p><h2>"Call the steps"</h2></div>
+    <div>
+      <p class="eyebrow">"Make a dance"</p>
+      <h2>if @is_calling { "Call the steps" } else { "Set out the green" }</h2>
+    </div>
     <p class="tally">
       <strong>{words.calls(draft.history.size)}</strong>
       <span>"{puzzle.most_calls} at most"</span>
     </p>
     <div class="advice row">
+      if @is_calling {
+        <button class="small" on.click={making.turn_to(:setting_out)}>"Change the green"</button>
+      }
       <button class="small" on.click={ask_to_give_up()}>"Give up"</button>
     </div>
   </div>
-  <Calling draft={draft}/>
+  if @is_calling { <Calling draft={draft}/> } else { <SettingOut draft={draft}/> }
 }
 
 action ask_to_give_up() {
@@ -51,14 +61,6 @@ view Calling(draft: Draft) {
     <Remark usual={commentary.of(@dance)}/>
     <Keeping draft={draft}/>
     <Roster dance={@dance}/>
-  </div>
-}
-
-view Remark(usual: Str) {
-  <div class="remarks">
-    <p class="commentary" role="status" class.refusal={making.refusal is not none}>
-      {making.refusal else usual}
-    </p>
   </div>
 }
 

@@ -1,6 +1,8 @@
 // What the page says about a dance.
+import ./cast
 import ./dance { Cue }
-import ./green { Pose }
+import ./green { Pose, Spot }
+import ./setup { Setup }
 
 pub fn lag(count: Int) -> Text {
   if count == 0 { "in time" } else { "{count} behind" }
@@ -25,6 +27,17 @@ pub fn whereabouts(at: Pose, mark: Pose?) -> Text {
 
 fn pose(at: Pose) -> Text {
   "column {at.spot.x + 1}, row {at.spot.y + 1}, facing {at.facing.name}"
+}
+
+// What's on a spot of a green that's being set out, for someone who can't see it.
+pub fn contents(start: Setup, spot: Spot) -> Text {
+  thing = if start.dancer_at(spot) is some(i) {
+    "{cast.member(i).title}, facing {start.poses[i].facing.name}"
+  } else {
+    start.prop_at(spot)?.name else "empty"
+  }
+
+  "Column {spot.x + 1}, row {spot.y + 1}: {thing}"
 }
 
 pub fn against_friend(own: Int, friends: Int) -> Text {

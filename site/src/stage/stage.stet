@@ -17,7 +17,15 @@ const margin = 26
 const headroom = 150
 
 // `is_moving` says that the latest beat has just been played, and wasn't reached by going back.
-pub view Stage(dance: Dance, is_moving: Bool, considered: Call?, has_trails: Bool) {
+// Any `children` are controls, which go over the picture.
+pub view Stage(
+  dance: Dance,
+  is_moving: Bool,
+  considered: Call?,
+  has_trails: Bool,
+  has_controls: Bool = false,
+  children: view(),
+) {
   green = dance.figure.green
   (width, depth) = (green.width * spot_width, green.height * spot_depth)
   steps: List<Step> = if is_moving { dance.beats.last() else [] } else { [] }
@@ -26,7 +34,7 @@ pub view Stage(dance: Dance, is_moving: Bool, considered: Call?, has_trails: Boo
     class="stage"
     class.finished={dance.is_finished()}
     viewBox="{-margin} {-headroom} {width + 2 * margin} {depth + headroom + margin}"
-    role="img"
+    role={if has_controls { "group" } else { "img" }}
     aria-label="The village green, {green.width} spots wide and {green.height} deep"
   >
     <g transform="translate({width / 2} 0)"><Village/><Daisies/></g>
@@ -50,6 +58,7 @@ pub view Stage(dance: Dance, is_moving: Bool, considered: Call?, has_trails: Boo
       <Bursts steps={steps}/>
       if is_moving and dance.is_finished() { <Petals middle={width / 2}/> }
     </g>
+    children()
   </svg>
 }
 
