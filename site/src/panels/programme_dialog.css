@@ -35,8 +35,9 @@ li { position: relative; margin: 0; }
 .prize { --rosette-size: 2.1rem; position: absolute; top: 0.3rem; right: 0.3rem; display: flex; pointer-events: none; }
 .watch { position: absolute; right: 0.15rem; bottom: 0.1rem; }
 
-.remove { position: absolute; top: 0.3rem; left: 0.3rem; background: var(--panel); }
+.remove { position: absolute; bottom: 0.1rem; left: 0.15rem; }
 
 .own { margin-top: 1.1rem; outline: none; }
+.own .piece { padding-bottom: 2rem; }
 .own header { display: flex; flex-wrap: wrap; align-items: center; gap: 0.5rem; margin-bottom: 0.6rem; }
 .own h3 { margin: 0 auto 0 0; font-size: 1.2rem; }

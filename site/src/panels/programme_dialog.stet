@@ -105,7 +105,7 @@ view Card(piece: Piece, on.choose) {
     }
     if piece.is_own() {
       <button
-        class="small remove"
+        class="ghost small remove"
         aria-label="Remove {piece.title}"
         on.click={ask_to_remove(piece)}
       >

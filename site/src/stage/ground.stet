@@ -55,7 +55,7 @@ pub view MarkTag(member: Member, pose: Pose, state: MarkState) {
   <g
     class="mark-tag {state.name}"
     data-who={member.name}
-    transform="{layout.place(pose.spot)} translate(28 12) scale(0.92)"
+    transform="{layout.place(pose.spot)} translate(28 10) scale(0.92)"
     style.color={member.color}
   >
     <rect x="-23" y="-14" width="48" height="28" rx="8"/>
