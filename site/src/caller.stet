@@ -7,6 +7,7 @@ live is_making = making.open is not none
 
 pub live can_undo = if @is_making { making.can_undo } else { game.can_undo }
 pub live has_calls = not (making.open?.history else game.current.history).is_empty()
+
 pub live is_calling = if making.open is some(draft) {
   draft.doing == :calling
 } else {

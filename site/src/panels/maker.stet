@@ -19,7 +19,9 @@ pub view Maker(draft: Draft) {
   <div class="heading">
     <div>
       <p class="eyebrow">"Make a dance"</p>
-      <h2>if @is_calling { "Call the steps" } else { "Set out the green" }</h2>
+      <h2>
+        if @is_calling { "Call the steps" } else { "Set out the green" }
+      </h2>
     </div>
     <p class="tally">
       <strong>{words.calls(draft.history.size)}</strong>

@@ -21,7 +21,9 @@ pub view ProgrammeDialog(on.close) {
 
     if making.has_draft {
       question = "Begin another, and lose the draft that you have?"
-      if not await dialog.confirm(question, accept: "Begin another", is_destructive: true) { return }
+      if not await dialog.confirm(question, accept: "Begin another", is_destructive: true) {
+        return
+      }
     }
 
     making.begin()

@@ -39,7 +39,11 @@ pub view SettingOut(draft: Draft) {
 
   fn press(spot: Spot) {
     match @tool {
-      :move => if @held is some(from) { move(from, spot) } else { pick(if draft.start.dancer_at(spot) is none { none } else { spot }) }
+      :move => if @held is some(from) {
+        move(from, spot)
+      } else {
+        pick(if draft.start.dancer_at(spot) is none { none } else { spot })
+      }
       :turn => making.set_out(:turn(spot))
       :remove => making.set_out(:remove(spot))
       :maypole => making.set_out(:add(Obstacle { spot, prop: :maypole }))

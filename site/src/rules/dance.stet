@@ -2,7 +2,7 @@
 import ./beat { Dancer, Step }
 import ./calls { Call }
 import ./figure { Figure }
-import ./green { Spot }
+import ./green { Spot, is_one_step }
 
 // Other files can only change a Dance by calling a step, so no page can show an impossible one.
 pub type Dance {
@@ -24,11 +24,18 @@ pub type Dance {
   }
   claim @dancers == side_after(@figure, @beats, @beats.size)
 
+  // Nobody takes more than one step on a beat.
+  claim every i, steps in @beats {
+    steps.size == @dancers.size and every who, step in steps {
+      is_one_step(side_after(@figure, @beats, i)[who].pose, step.after.pose)
+    }
+  }
+
   // No dance goes on past the closing formation.
   claim every i in 0..@beats.size { not @figure.is_formed(side_after(@figure, @beats, i)) }
 
 // The dancers as they stood after that many of the beats.
-spec fn side_after(figure: Figure, beats: [List<Step>], count: Int) -> [Dancer] {
+pub spec fn side_after(figure: Figure, beats: [List<Step>], count: Int) -> [Dancer] {
   require 0 <= count <= beats.size
 
   if count == 0 { figure.start } else { beats[count - 1].map(step => step.after) }

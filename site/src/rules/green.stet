@@ -53,6 +53,16 @@ pub spec fn is_clockwise(from: Facing, to: Facing) -> Bool {
   (from, to) is (:north, :east) | (:east, :south) | (:south, :west) | (:west, :north)
 }
 
+// Whether a dancer has stayed as they were, hopped one spot either way, or made a quarter turn.
+pub spec fn is_one_step(from: Pose, to: Pose) -> Bool {
+  if to.facing == from.facing {
+    to.spot == from.spot or is_along(from, 1, to.spot) or is_along(from, -1, to.spot)
+  } else {
+    to.spot == from.spot
+      and (is_clockwise(from.facing, to.facing) or is_clockwise(to.facing, from.facing))
+  }
+}
+
 pub type Prop = maypole | barrel | sheep
 
 pub data Obstacle { spot: Spot, prop: Prop }

@@ -22,6 +22,7 @@ pub fn of(piece: Piece) -> Puzzle {
 
 // Returns none if the start or the formation breaks a limit, or if they're the same.
 pub fn Puzzle.figure(self) -> Figure? {
+  claim never panics
   claim (result is not none)
     == (setup.is_fit(@start)
       and setup.is_fit(Setup { green: @start.green, poses: @marks })

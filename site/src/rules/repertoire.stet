@@ -23,6 +23,9 @@ fn Kept.piece(self) -> Piece? {
     }
   }
 
+  // So a link that's made from the piece has just the puzzle that was kept.
+  claim if result is some(piece) { piece.id == @id and puzzle.of(piece) == @puzzle }
+
   figure = try @puzzle.figure()
   par = (try progress.finish_of(figure, @answer)).history.size
   Piece { id: @id, title: @puzzle.title, par, advice: "", figure }
@@ -32,6 +35,12 @@ pub fn Repertoire.pieces(self) -> List<Piece> { @kept.filter_map(it => it.piece(
 
 // Returns the piece that's the same dance as this, whether it's the player's or one of the twelve.
 pub fn Repertoire.twin_of(self, figure: Figure) -> Piece? {
+  claim match result {
+    some(twin) =>
+      twin.figure.is_same(figure) and (programme.pieces.has(twin) or @pieces().has(twin))
+    none => every piece in programme.pieces + @pieces() { not piece.figure.is_same(figure) }
+  }
+
   programme.pieces.first_where(piece => piece.figure.is_same(figure))
     else try @pieces().first_where(piece => piece.figure.is_same(figure))
 }
@@ -44,7 +53,7 @@ pub fn Repertoire.add(edit self, id: Str, solved: Solved) -> Piece {
     some(twin) => result == twin and identical(self, old self)
     none => @pieces() == (old self).pieces() + [result]
       and result.id == id
-      and result.title == solved.puzzle.title
+      and puzzle.of(result) == solved.puzzle
       and result.figure == solved.answer.figure
       and result.par == solved.answer.history.size
   }
@@ -58,5 +67,13 @@ pub fn Repertoire.add(edit self, id: Str, solved: Solved) -> Piece {
 pub fn Repertoire.remove(edit self, id: Str) {
   claim @pieces() == (old self).pieces().filter(piece => piece.id != id)
 
+  proof leaves_the_others(@kept, id)
   @kept.retain(it => it.id != id)
+}
+
+proof fn leaves_the_others(kept: [Kept], id: Str) {
+  claim kept.filter(it => it.id != id).filter_map(it => it.piece())
+    == kept.filter_map(it => it.piece()).filter(piece => piece.id != id)
+
+  if kept.size > 0 { leaves_the_others(kept[..kept.size - 1], id) }
 }

@@ -51,7 +51,9 @@ pub view Spots(start: Setup, held: Spot?, on.press: Spot, on.sweep: (Spot, Spot)
           on.keydown={press_key(event, spot)}
           on.click={on.press(spot)}
           on.pointerdown={@pressed = if event.button == 0 { spot } else { none }}
-          on.pointerup={if @pressed.take() is some(from) and from != spot { on.sweep((from, spot)) }}
+          on.pointerup={
+            if @pressed.take() is some(from) and from != spot { on.sweep((from, spot)) }
+          }
         />
       }
     }
