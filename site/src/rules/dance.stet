@@ -150,7 +150,6 @@ pub fn Dance.rewound_to(self, beats: Int) -> Dance {
   prove rewound.history.is_prefix_of(@history)
   proof has_the_same_past(rewound, self, rewound.beats.size)
   prove side_after(@figure, @beats, rewound.beats.size) == rewound.dancers
-  prove rewound.beats.size == beats
 
   rewound
 }

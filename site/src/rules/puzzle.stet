@@ -52,7 +52,7 @@ pub type Solved { pub readonly puzzle: Puzzle, pub readonly answer: Dance }
     }
   }
 
-// This can take seconds.
+// This can take seconds on a slow device.
 pub fn solve(puzzle: Puzzle) -> Solved? {
   claim if result is some(solved) { solved.puzzle == puzzle }
 

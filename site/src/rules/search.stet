@@ -28,8 +28,8 @@ pub fn shortest_ending(dance: Dance, limit: Int) -> List<Call>? {
 
   var history = copy dance.history
   for length in 0..=limit {
-    invariant history == dance.history
-    invariant every other: Dance {
+    // Every shorter length has been ruled out, so the first ending that's found is a shortest.
+    invariant history == dance.history and every other: Dance {
       not (passes(other, dance.figure, dance.dancers, history)
         and ends_by(other, history.size + length - 1))
     }
