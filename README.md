@@ -44,10 +44,11 @@ undone, back to your own calls.
 
 "Make a dance", under "Dances", begins a draft with the current dance's green and start.
 
-1. Set out the green: choose a tool, and press a spot of the picture. The arrow keys go from spot to
-   spot, and Enter or Space presses one. The green is 3 to 6 spots wide and 3 to 5 deep, and has the
-   first three to six dancers, with their usual lags. One who joins takes the first free spot. A change
-   that would put two things on a spot, or anything off the green, is refused with a reason.
+1. Set out the green: choose a tool, and press a spot of the picture. The mouse can also drag a
+   dancer. The arrow keys go from spot to spot, and Enter or Space presses one. The green is 3 to 6
+   spots wide and 3 to 5 deep, and has the first three to six dancers, with their usual lags. One who
+   joins takes the first free spot. A change that would put two things on a spot, or anything off the
+   green, is refused with a reason.
 2. Call one to nine steps, with no marks or hints. A tenth is refused, and so has no preview. Going
    back to change the green keeps the calls, and dances them afresh.
 3. Give a title of 1 to 40 characters, after trimming. A letter with its accents, or an emoji, is one
@@ -59,11 +60,11 @@ nothing. A draft survives a reload. If you go to another dance or follow a link,
 "Dances". Giving it up, or beginning another in its place, asks first.
 
 Kept dances are under "Your dances", oldest first, and are played as the twelve are. Making one earns
-no rosette, and "of 12" leaves them out. Two dances are the same if their green, obstacles, start and
-formation agree, and a sheep isn't the same as a barrel. Keeping or receiving one that's already there
-opens it, under the title that it has, and says so. "Remove" asks first, and then forgets the dance,
-its best, its half-called dance and its friend's dance, in every tab. Where it was open, Shepherd's Hey
-opens.
+no rosette, and "of 12" leaves them out. "Next dance" goes through them in order, and the twelfth
+doesn't lead into them. Two dances are the same if their green, obstacles, start and formation agree,
+and a sheep isn't the same as a barrel. Keeping or receiving one that's already there opens it, under
+the title that it has, and says so. "Remove" asks first, and then forgets the dance, its best, its
+half-called dance and its friend's dance, in every tab. Where it was open, Shepherd's Hey opens.
 
 "Copy puzzle link" carries the dance and its title, and no answer. "Copy link" on its result carries
 the finish too. Opening either adds the dance to "Your dances". A link that's damaged, breaks the
@@ -85,6 +86,8 @@ Whatever changes, these must hold:
 - A half-called dance ends with its tab, and so does a draft.
 - A browser has no lock on its storage, so two tabs that save in the same instant may lose a best, or
   a dance that's being added.
+- If the page can't load its worker, as when it has gone offline, it works out par without one, and
+  can't be cancelled meanwhile. The slowest puzzle that was tried took under half a second.
 
 ## The rules
 
@@ -132,6 +135,7 @@ A dance (dance.stet and figure.stet):
   the beat that the call brings.
 - A dance is finished just when every dancer's spot and facing match their mark, and it then takes no
   more calls. The count of dancers in formation, and each one's trail, are those of the dance.
+- Nobody takes more than one hop or quarter turn on a beat.
 
 Saves and links (calls.stet, progress.stet, attempts.stet and friends.stet):
 
@@ -144,6 +148,21 @@ Saves and links (calls.stet, progress.stet, attempts.stet and friends.stet):
   afresh. Keeping one leaves the other pieces' calls alone.
 - A friend's dance that's been kept comes back beat for beat, in place of any earlier one, and leaves
   the other pieces' alone. Whatever was saved, only a finish of that piece comes back.
+- Forgetting a piece's best, half-called dance or friend's dance leaves the other pieces' alone.
+
+Your own dances (setup.stet, draft.stet, search.stet, puzzle.stet, repertoire.stet and link.stet):
+
+- A green passes just when its size and side are within the limits, and everything is on a spot of its
+  own. A change either leaves a green that passes, or is refused and changes nothing.
+- A draft dances every one of its calls.
+- A dance is added with a par of 1 to 9. It can be finished in that many calls, and in no fewer. Par is
+  found for every puzzle whose start and formation pass and differ, and that nine calls can finish.
+- Whatever was saved, a dance is only listed if it can be finished in its par. That none is shorter
+  isn't worked out again, so a save that's edited by hand could have a par that's too high.
+- Adding a dance puts it last and leaves the others as they were, unless one is found to be the same,
+  and then it changes nothing. Removing one leaves the others, in their order.
+- A puzzle that's written for a link reads back with the same title, green, start and formation, and a
+  dance that's been added gives back just the puzzle that it came from.
 
 Previews (looks.stet):
 
@@ -158,9 +177,9 @@ Hints (hint.stet):
 Replaying, previewing and reading a finish from any text are proved to end without a panic, unless
 memory runs out. The other proofs cover calls that return.
 
-The proofs rely on three checks at run time, which panic if they fail: that a best or a friend's dance
-which is being saved is a finish of its piece, that a half-called one belongs to its piece, and that
-a dance is only rewound to a beat that it has.
+The proofs rely on four checks at run time, which panic if they fail: that a best or a friend's dance
+which is being saved is a finish of its piece, that a half-called one belongs to its piece, that a
+dance is only rewound to a beat that it has, and that a new dance's id isn't in use.
 
 The proofs stop at rules/. They don't say that the page passes the rules the right calls, draws what
 they return, or saves only by recording. So these are only tested:
@@ -176,6 +195,13 @@ they return, or saves only by recording. So these are only tested:
   step or save.
 - That a bad link replaces nothing, and that watching a friend's dance costs no call and earns no
   rosette.
+- That each change to a green does what was asked, that the dancers get their usual lags, which titles
+  are allowed, and which dances count as the same.
+- That a link which is cut short, or has a character lost or changed, is refused. A result link that
+  has lost all of `&calls=…` is a good puzzle link, and opens as one.
+- That making, receiving and removing a dance on the page leave other dances' calls and bests alone,
+  with several tabs too. That a draft survives a reload, and that a slow par can be cancelled.
+- The tags on marks, the thumbnails' obstacles, and who is listed at the ribbon's edges.
 - That the score follows the beat, in windows from 320 to 1,280 pixels wide.
 - That the page keeps a half-called dance after every change, and brings it back on every return.
 - Undo, the keyboard, the browser's storage, and making and following a link. That includes two tabs
@@ -189,16 +215,21 @@ menu and selects no text was checked there by hand.
 
 | In site/src | What it has |
 |-|-|
-| rules/ | The rules, the dances, the search for hints and the page's sentences, with no vars or views |
+| rules/ | The rules, the dances, the search for hints and par, and the page's sentences, with no vars or views |
 | game.stet, show.stet | The dance that's being called, and the performance of a finished one |
+| making.stet, adding.stet | The draft, and the adding of a dance from it or from a link |
+| caller.stet | Whether the buttons and keys call for the game or for the draft |
 | looking.stet | The previews that are under way, which keys.stet and panels/call_pad.stet begin and end |
 | saved.stet, sharing.stet, keys.stet, sound.stet | Storage, links, the keyboard and Web Audio |
 | stage/ | The SVG picture. site/motion.css animates it |
 | panels/ | The controls and dialogs round it |
 
 To add a dance, draw it in rules/programme.stet, and put a shortest answer in rules/answers.tests.
-To change a rule, change rules/model.tests too, but don't have it call the real rules.
+To change a rule, change rules/model.tests too, but don't have it call the real rules. Kept
+dances' pars would then have to be worked out again.
 
 The page uses Stet's look, icons, dialog, toasts, shortcuts and extra/undo. It leaves extra/data_table,
 since the score is a drawing and the roster a short list in a fixed order, with nothing to sort or
-filter. It leaves tooltips too, since resting on a call already shows its preview.
+filter. It leaves tooltips too, since resting on a call already shows its preview. The maker's two
+steps aren't tabs, whose arrow keys would fight with the calls'. Its green uses neither extra/sortable
+nor list_keys, which are for lists in an order, and not for spots in rows and columns.
