@@ -40,6 +40,26 @@ while they call that dance and on their result, which says how the two compare. 
 returns to a half-called dance, with its undo and redo. Starting again from a best or a link can be
 undone, back to your own calls.
 
+## Changing an earlier call
+
+While you call a dance or a draft, press a numbered call on the ribbon. An offer of the four calls
+says which number you're changing, and marks the one that's there now. By keyboard, Tab goes from the
+ribbon to its latest call, the left and right arrows go from call to call, and Enter or Space presses
+one. Once it's changed, the arrows call again. Scrolling opens nothing. "Wait" and "next" can't be
+changed, and nor can a dance that's finished or being watched.
+
+The chosen call takes that place, and the others keep theirs. The side is at once shown as those calls
+leave it, danced afresh from the start. If they reach the closing formation, the dance ends on that
+beat as any finish does, and later calls are dropped. Its result then has an Undo button. A draft
+keeps all of its calls.
+
+A change is one step for Undo and Redo, and clears what could be redone. A hint counts it as one, and
+says to undo "steps" in place of "calls" if there's a change among them. The changed calls survive a
+reload, and Undo then takes them back one at a time, as it does any.
+
+Escape, Tab, pressing elsewhere or choosing the call that's there closes the offer, and changes
+nothing. While it's open, the keys for calls, previews, hints, undo, redo and starting again are off.
+
 ## Your own dances
 
 "Make a dance", under "Dances", begins a draft with the current dance's green and start.
@@ -80,6 +100,8 @@ Whatever changes, these must hold:
 4. Every dance that you make or are sent can be finished in its par, and in no fewer calls.
 5. A link gives your friend exactly your dance.
 6. Making, receiving or removing a dance never changes another dance, or your calls or best in it.
+7. After a change, everyone stands, faces and lags just as if you had made those calls from the start.
+8. One Undo straight after a change gives back exactly the calls that you had.
 
 ## Limits
 
