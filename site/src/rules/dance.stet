@@ -154,6 +154,34 @@ pub fn Dance.rewound_to(self, beats: Int) -> Dance {
   rewound
 }
 
+// Returns the dance with another call in place of the one at this index, danced afresh.
+pub fn Dance.with_call(self, index: Int, call: Call) -> Dance {
+  require 0 <= index < @history.size
+
+  claim result.figure == @figure
+
+  // The chosen call is always danced, and no other is altered, moved or added.
+  claim index < result.history.size <= @history.size
+  claim every i, made in result.history {
+    made == if i == index { call } else { @history[i] }
+  }
+
+  // Calls are only lost to a finish, so a draft keeps them all.
+  claim result.history.size == @history.size or result.is_finished()
+  claim if @figure.marks.is_empty() and not @dancers.is_empty() {
+    result.history.size == @history.size
+  }
+
+  // It's just the dance that those calls give when they're made from the start.
+  claim every other: Dance {
+    if other.figure == @figure and other.history == result.history { result == other }
+  }
+
+  var history = copy @history
+  history[index] = call
+  replay(@figure, history)
+}
+
 // Returns how many dancers are on their marks, and facing the right way.
 pub fn Dance.placed_count(self) -> Int {
   claim result == range_list(0, @figure.marks.size).count(i => @dancers[i].pose == @figure.marks[i])

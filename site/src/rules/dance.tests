@@ -1,3 +1,4 @@
+import ./answers { called }
 import ./green { Facing, Pose, Spot }
 import ./model { Walker, model_of, place_of }
 import ./programme
@@ -84,5 +85,30 @@ test "every beat agrees with the plain model" (history: List<Call>) {
 
     expect danced.is_finished() == plain.is_over()
     expect danced.beats.size == history.size or plain.is_over()
+  }
+}
+
+fn changed(letters: Str, index: Int, call: Call) -> Text {
+  calls.write(replay(programme.pieces[0].figure, called(letters)).with_call(index, call).history)
+}
+
+test changed {
+  "H", 0, :back     => "B"
+  "HRBLL", 1, :hop  => "HHBLL"
+  "HRBLL", 4, :left => "HRBLL"
+  "HBHLHR", 3, :hop => "HBHHHR"
+  "HLHRLL", 1, :hop => "HHHR"
+}
+
+test "a changed dance agrees with the plain model" (history: List<Call>, at: Size, call: Call) {
+  for piece in programme.pieces {
+    danced = replay(piece.figure, history)
+    if danced.history.is_empty() { continue }
+    (letters, index) = (calls.write(danced.history), at % danced.history.size)
+    plain = model_of(piece.figure, "{letters[..index]}{call.letter}{letters[index + 1..]}")
+    mended = danced.with_call(index, call)
+    expect calls.write(mended.history) == plain.letters and mended.is_finished() == plain.is_over()
+    expect mended.dancers.map(dancer => (place_of(dancer.pose), dancer.lag))
+      == plain.side.map(walker => (walker.place, walker.lag))
   }
 }
