@@ -53,7 +53,7 @@ pub fn call(step: Call) {
 }
 
 pub fn ask_for_hint() {
-  @offered = hint.for_dance(@current, @piece.par, hint.undos_in(@changes))
+  @offered = hint.for_dance(@current, @piece.par, hint.left_by_undos(@changes))
 }
 
 pub fn take_back() {

@@ -4,45 +4,65 @@ import ./calls { Call }
 import ./dance { Dance }
 import ./search
 
-// `total` is how many calls the whole dance will have taken.
-pub type Hint = try_call(call: Call, total: Int) | take_back(count: Int) | start_again
+// `total` is how many calls the whole dance will have taken. `take_back` is for undos that each
+// take back the latest call, and `retrace` for those that have a changed call among them.
+pub type Hint =
+  | try_call(call: Call, total: Int)
+  | take_back(count: Int)
+  | retrace(count: Int)
+  | start_again
 
 // Someone who can finish in this many more calls is helped to, even if that's over par.
 const nearly_there = 4
 
-// Returns none if the dance is finished. `undos` is how many steps Undo can still go back.
-pub fn for_dance(dance: Dance, par: Int, undos: Size) -> Hint? {
-  // A hint never asks for more undos than the player has, or to take back calls that aren't there.
-  claim if result is some(:take_back(count)) { 1 <= count <= min(undos, dance.history.size) }
+// Returns none if the dance is finished. `earlier` has the calls that each undo in turn would
+// leave.
+pub fn for_dance(danced: Dance, par: Int, earlier: [List<Call>]) -> Hint? {
+  // A hint never asks for more undos than the player has.
+  claim if result is some(:take_back(count) | :retrace(count)) { 1 <= count <= earlier.size }
+
+  // If it says to undo some calls, they're there, and that many undos take back just those.
+  claim if result is some(:take_back(count)) {
+    count <= danced.history.size
+      and earlier[count - 1] == danced.history[..danced.history.size - count]
+  }
 
   // Nobody is told to start again who could undo every call, or has made none.
-  claim if result is some(:start_again) { undos < dance.history.size }
+  claim if result is some(:start_again) { not danced.history.is_empty() and not earlier.has([]) }
 
-  made = dance.history.size
-  if search.shortest_ending(dance, max(par - made, nearly_there)) is some(ending) {
+  made = danced.history.size
+  if search.shortest_ending(danced, max(par - made, nearly_there)) is some(ending) {
     return :try_call(try ending.first(), made + ending.size)
   }
 
-  for kept in reverse 0..min(made, par) {
-    if search.shortest_ending(dance.rewound_to(kept), par - kept) is not none {
-      return if made - kept <= undos { :take_back(made - kept) } else { :start_again }
+  // Changing a call back and forth leaves the same calls many times, and a search is slow.
+  var tried = Set<List<Call>>()
+  for at, calls in earlier {
+    if calls.size >= par or tried.has(calls) { continue }
+    tried.add(calls)
+    if search.shortest_ending(dance.replay(danced.figure, calls), par - calls.size) is not none {
+      count = at + 1
+      is_all_calls = count <= made and calls == danced.history[..made - count]
+      return if is_all_calls { :take_back(count) } else { :retrace(count) }
     }
   }
 
-  panic("the piece can't be finished at par")
+  if made == 0 or earlier.has([]) { panic("the piece can't be finished at par") }
+  :start_again
 }
 
-// Undo forgets its oldest steps and doesn't say how many it has, so they're tried on a copy.
-pub fn undos_in(changes: undo.History<List<Call>>) -> Size {
-  var trial = copy changes, calls = List<Call>(), count: Size = 0
-  while trial.undo(edit calls) { count += 1 }
-  count
+// Undo forgets its oldest steps and doesn't show the rest, so they're tried on a copy.
+pub fn left_by_undos(changes: undo.History<List<Call>>) -> List<List<Call>> {
+  var trial = copy changes, calls = List<Call>(), earlier = List<List<Call>>()
+  while trial.undo(edit calls) { earlier.push(calls) }
+  earlier
 }
 
 pub fn Hint.sentence(self) -> Text {
   match self {
     :try_call(call, total) => "Try “{call.label}”. It leads to a finish on call {total}."
     :take_back(count) => "Undo {count.with_noun("call", "calls")} to get back on course for par."
+    :retrace(count) => "Undo {count.with_noun("step", "steps")} to get back on course for par."
     :start_again => "Start again to get back on course for par."
   }
 }

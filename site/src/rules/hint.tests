@@ -3,8 +3,15 @@ import ./answers { called }
 import ./dance
 import ./programme
 
+// What that many undos leave, if no call has been changed.
+fn taken_back(history: [Call], undos: Size) -> List<List<Call>> {
+  List.filled_by(min(undos, history.size), i => history[..history.size - 1 - i])
+}
+
+fn hey(letters: Str) -> Dance { dance.replay(programme.pieces[0].figure, called(letters)) }
+
 fn advice(letters: Str, undos: Size = 1000) -> Hint? {
-  for_dance(dance.replay(programme.pieces[0].figure, called(letters)), 4, undos)
+  for_dance(hey(letters), 4, taken_back(called(letters), undos))
 }
 
 expect advice("") == :try_call(:hop, 4)
@@ -19,13 +26,26 @@ expect advice("HHLLLLLL", undos: 6) == :take_back(6)
 expect advice("HHLLLLLL", undos: 5) == :start_again
 expect advice("HHHL", undos: 0) == :try_call(:right, 6)
 
+fn advice_after(letters: Str, earlier: [Str]) -> Text? {
+  for_dance(hey(letters), 4, earlier.map(called))?.sentence()
+}
+
+test advice_after {
+  "LH", ["HH", "H", ""]                  => "Undo 1 step to get back on course for par."
+  "HHHH", ["HLHH", "HLH", "HL", "H", ""] => "Undo 4 steps to get back on course for par."
+  "HHHH", ["HHH", "HLH", "HL", "H", ""]  => "Undo 1 call to get back on course for par."
+  "L", ["R", "L", "R", ""]               => "Undo 4 steps to get back on course for par."
+  "HHHH", ["HLHH", "HLH"]                => "Start again to get back on course for par."
+}
+
 test "following the hints finishes a piece from any muddle" (muddle: List<Call>, undos: u8) {
   piece = programme.pieces[muddle.size % programme.pieces.size]
   var danced = dance.replay(piece.figure, muddle)
   for _ in 0..=piece.par {
-    match for_dance(danced, piece.par, undos) else break {
+    match for_dance(danced, piece.par, taken_back(danced.history, undos)) else break {
       :try_call(call, _) => danced.call(call)
       :take_back(count) => danced = danced.rewound_to(danced.history.size - count)
+      :retrace(_) => panic("no call was changed")
       :start_again => danced = danced.rewound_to(0)
     }
   }
@@ -33,16 +53,20 @@ test "following the hints finishes a piece from any muddle" (muddle: List<Call>,
   expect danced.is_finished()
 }
 
-type Move = call(Call) | undo | redo | start_again
+type Move = call(Call) | change(u8, Call) | undo | redo | start_again
 type Limit = Int where 1 <= it <= 8
 
-// Calls, undos, redos and fresh starts each change how far Undo can go, and not all by the same.
+// Calls, changes, undos, redos and fresh starts each alter how far Undo can go, and not all by the
+// same.
 test "Undo can do all that a hint asks of it" (moves: List<Move>, limit: Limit) {
   piece = programme.pieces[0]
   var history = List<Call>(), changes = undo.History<List<Call>>.new(limit)
   for move in moves {
     match move {
       :call(call) => changes.change(edit history, it => it.push(call))
+      :change(at, call) => if not history.is_empty() {
+        changes.change(edit history, it => it[at % it.size] = call)
+      }
       :undo => changes.undo(edit history)
       :redo => changes.redo(edit history)
       :start_again => changes.change(edit history, it => it.clear())
@@ -52,8 +76,13 @@ test "Undo can do all that a hint asks of it" (moves: List<Move>, limit: Limit) 
   }
 
   danced = dance.replay(piece.figure, history)
-  if for_dance(danced, piece.par, undos_in(changes)) is some(:take_back(count)) {
+  given = for_dance(danced, piece.par, left_by_undos(changes))
+  if given is some(:take_back(count) | :retrace(count)) {
     for _ in 0..count { expect changes.undo(edit history) }
-    expect history == danced.history[..danced.history.size - count]
+    if given is some(:take_back(_)) {
+      expect history == danced.history[..danced.history.size - count]
+    }
+
+    expect for_dance(dance.replay(piece.figure, history), piece.par, []) is some(:try_call(_, 4))
   }
 }
