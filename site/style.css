@@ -83,6 +83,9 @@ main {
 
 .toast, dialog.confirm { overflow-wrap: anywhere; }
 
+.offer [role="menuitemradio"] { --icon-size: 1.4rem; min-height: 2.75rem; font-size: 1rem; }
+.offer [aria-checked="true"] { font-weight: 700; }
+
 .tip { color: var(--muted-foreground); font-size: 0.8rem; }
 
 @media (hover: none), (max-height: 44rem) {

@@ -144,8 +144,12 @@ test "wherever the player goes, each piece keeps its calls, and they can be undo
     player.make(move)
     expect tab.is_visible("Dance {Int(player.watched else player.at) + 1} of 12")
     if player.watched is none {
-      expect tab.texts(css(".ribbon .sr-only")).reversed()
-        == called(player.letters[Int(player.at)]).map(call => "{call.label}")
+      made = called(player.letters[Int(player.at)])
+      expect tab.count(css(".ribbon .called")) == made.size
+      for i, call in made {
+        expect tab.name_of(css("li[data-lag='{made.size - i}'] .called"))
+          == "Call {i + 1}: {call.label}"
+      }
     }
   }
 }

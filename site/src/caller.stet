@@ -18,6 +18,10 @@ pub fn call(step: Call) {
   if @is_making { making.call(step) } else { game.call(step) }
 }
 
+pub fn change(index: Int, step: Call) {
+  if @is_making { making.change(index, step) } else { game.change(index, step) }
+}
+
 pub fn take_back() {
   if @is_making { making.take_back() } else { game.take_back() }
 }

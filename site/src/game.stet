@@ -1,5 +1,6 @@
 // The dance that is being called.
 import extra/undo
+import ./changing
 import ./looking
 import ./making
 import ./rules/calls { Call }
@@ -44,12 +45,25 @@ pub fn call(step: Call) {
   saved.keep_attempt(@piece, @current)
   @is_moving = true
   @offered = none
+  changing.close()
   sound.play_latest_beat(@current)
+  if @current.is_finished() { finish() }
+}
+
+pub fn change(index: Int, step: Call) {
+  changed = @current.with_call(index, step)
+  @changes.change(edit @history, it => it = changed.history)
+  keep_correction()
   if @current.is_finished() {
-    looking.end_all()
-    saved.record(@piece, @current)
-    show.play(applause)
+    sound.play_latest_beat(@current)
+    finish()
   }
+}
+
+fn finish() {
+  looking.end_all()
+  saved.record(@piece, @current)
+  show.play(applause)
 }
 
 pub fn ask_for_hint() {
@@ -143,6 +157,7 @@ fn keep_correction() {
 fn settle() {
   @is_moving = false
   @offered = none
+  changing.close()
 
   // Undo and redo can finish a dance too, and take the buttons from under the pointer.
   if @current.is_finished() { looking.end_all() }

@@ -1,6 +1,7 @@
 // The keyboard's shortcuts.
 import widgets/shortcuts { Command }
 import ./caller
+import ./changing
 import ./game
 import ./looking
 import ./making
@@ -60,7 +61,7 @@ live commands: List<Command<Order>> = match making.open?.doing {
 
 pub fn press(event: KeyEvent) {
   if event.key == "Tab" and not (event.alt or event.ctrl or event.meta) { @is_tabbing = true }
-  if event.in_text_field { return }
+  if event.in_text_field or changing.offer is not none { return }
   if event.key == "Shift" {
     for step in @held { looking.begin(:arrow_key, step) }
   }

@@ -1,6 +1,7 @@
 // The dance that is being made. It has calls of its own, and leaves the game's as they were.
 import storage
 import ./adding
+import ./changing
 import ./game
 import ./looking
 import ./rules/calls { Call }
@@ -73,6 +74,13 @@ pub fn call(step: Call) {
   @is_moving = true
 }
 
+pub fn change(index: Int, step: Call) {
+  var current = @open else return
+  changed = current.dance().with_call(index, step)
+  @changes.change(edit current.history, it => it = changed.history)
+  save(current)
+}
+
 pub fn take_back() {
   var current = @open else return
   if @changes.undo(edit current.history) { save(current) }
@@ -113,4 +121,5 @@ fn save(next: Draft?) {
   @slot.set(next)
   @is_moving = false
   @refusal = none
+  changing.close()
 }

@@ -15,6 +15,15 @@ pub fn call_out(tab: BrowserTab, letters: Str) {
   for call in called(letters) { tab.click(call.label) }
 }
 
+pub fn numbered(number: Int) -> Text { css(".ribbon [aria-label^='Call {number}:']") }
+
+pub fn offered(label: Str) -> Text { css(".offer [role=menuitemradio]", text: label) }
+
+pub fn change(tab: BrowserTab, number: Int, label: Str) {
+  tab.click(numbered(number))
+  tab.click(offered(label))
+}
+
 pub fn choose(tab: BrowserTab, label: Str) {
   tab.click("Dances")
   tab.click(label)

@@ -1,10 +1,14 @@
 // The history of calls, with each dancer under the one that their lag points to.
 import page
+import ../caller
+import ../changing
+import ../rules/calls { Call }
 import ../rules/cast
 import ../rules/dance { Dance }
 import ../rules/edges { Edge, Stretch }
 import ../rules/words
 import ./call_icon { CallIcon }
+import ./offer_menu { OfferMenu }
 import ./token { Token }
 
 pub view Ribbon(dance: Dance) {
@@ -35,6 +39,7 @@ pub view Ribbon(dance: Dance) {
         <OutOfView lags={dance.dancers.map(dancer => dancer.lag)} scrolled={@scrolled}/>
       }
     </div>
+    if changing.offer is some(offer) { <OfferMenu offer={offer}/> }
   </div>
 }
 
@@ -73,11 +78,11 @@ view Column(dance: Dance, lag: Int) {
         if dance.is_finished() { "end" } else { "next" }
       </span>
       :waits => <span class="tile">"wait"</span>
-      :repeats(call) => <span class="tile called" key={dance.history.size}>
-        <small>"{dance.history.size + 1 - lag}"</small>
-        <CallIcon call={call}/>
-        <span class="sr-only">{call.label}</span>
-      </span>
+      :repeats(call) => <Called
+        index={dance.history.size - lag}
+        call={call}
+        key={dance.history.size}
+      />
     }
     <span class="tokens">
       for i, dancer in dance.dancers if dancer.lag == lag key i { <Token member={cast.member(i)}/> }
@@ -86,4 +91,20 @@ view Column(dance: Dance, lag: Int) {
       if dance.dancers.any(dancer => dancer.lag == lag) { {words.lag(lag)} }
     </small>
   </li>
+}
+
+view Called(index: Int, call: Call) {
+  <button
+    id="call-{index}"
+    class="plain tile called"
+    tabindex="-1"
+    disabled={not caller.is_calling}
+    aria-label="Call {index + 1}: {call.label}"
+    aria-haspopup="menu"
+    aria-expanded={changing.offer?.index == index}
+    on.click={changing.open(index, call)}
+  >
+    <small>"{index + 1}"</small>
+    <CallIcon call={call}/>
+  </button>
 }

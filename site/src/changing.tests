@@ -1,0 +1,220 @@
+// Changing an earlier call on the ribbon. The ticket counts spots from 1, and these tests from 0.
+import test_tabs { BrowserTab, css, role, wait }
+import ./making { keep_as }
+import ./reading {
+  call_out, change, choose, commentary, dancers, line, marks, name_tags, numbered, offered,
+  open_muted, preview, ribbon, tally,
+}
+
+with test_tabs
+
+// Returns the ribbon's calls from left to right, as in "HRBLL".
+fn letters(tab: BrowserTab) -> Text {
+  ribbon(tab)
+    .filter(column => not ["wait", "next", "end"].any(word => column.starts_with(word)))
+    .map(column => column[..1].upper_ascii())
+    .join("")
+}
+
+fn offer_title(tab: BrowserTab) -> Text { tab.texts(css(".offer p")).join("") }
+
+fn press_at(tab: BrowserTab, target: Str) {
+  tab.point_at(target, 10.0, 10.0)
+  tab.pointer_down()
+  tab.pointer_up()
+}
+
+test "a changed call is danced afresh from the start, and survives a reload" {
+  tab = open_muted()
+  call_out(tab, "HRBLL")
+  expect name_tags(tab) == ["A −3", "B −1", "C −5"] and commentary(tab).contains("stuck")
+  tab.click(numbered(2))
+  expect offer_title(tab) == "Change call 2"
+  expect tab.texts(css(".offer [aria-checked]")) == ["Hop", "Hop back", "Turn left", "Turn right"]
+  expect tab.texts(css(".offer [aria-checked=true]")) == ["Turn right"]
+  expect tab.texts(css(".tile[aria-expanded=true]")) == ["2"]
+  tab.click(offered("Hop"))
+  for _ in 0..2 {
+    expect letters(tab) == "HHBLL" and tally(tab) == "5 calls, par 4" and offer_title(tab) == ""
+    expect dancers(tab) == "1,3< 2,1> 1,2>" and name_tags(tab) == ["A", "B −1", "C"]
+    tab.reload()
+  }
+}
+
+test "a change that reaches the formation is a finish, and drops the later calls" {
+  tab = open_muted()
+  call_out(tab, "HBHLHR")
+  change(tab, 4, "Hop")
+  expect tab.is_visible("Danced in 6 calls") and tab.is_visible(role(:img, "Silver rosette"))
+  wait(1s)
+  tab.click("Start again")
+  call_out(tab, "HLHRLL")
+  change(tab, 2, "Hop")
+  expect tab.is_visible("Danced in 4 calls") and tab.is_visible(role(:img, "Gold rosette"))
+  expect line(tab, "ada") == "hop hop hop right"
+
+  // The performance begins by itself.
+  wait(2s)
+  expect dancers(tab) == "0,3> 2,0v 1,2v"
+  tab.press("z")
+  wait(5s)
+  expect letters(tab) == "HLHRLL" and tally(tab) == "6 calls, par 4"
+  tab.press("y")
+  expect letters(tab) == "HHHR" and tab.is_visible("Danced in 4 calls")
+  tab.press("z")
+  tab.reload()
+  expect letters(tab) == "HLHRLL"
+  tab.click("Dances")
+  expect tab.is_visible("Par 4 · best 4")
+}
+
+test "only a change to another call clears what could be redone" {
+  tab = open_muted()
+  if each(true, false) { draft(tab) }
+  call_out(tab, "HLH")
+  tab.click("Undo")
+  change(tab, 2, "Turn left")
+  expect offer_title(tab) == ""
+  tab.click(numbered(1))
+  tab.press("escape")
+  expect letters(tab) == "HL" and offer_title(tab) == ""
+  tab.press("y")
+  expect letters(tab) == "HLH"
+  tab.click("Undo")
+  change(tab, 1, "Hop back")
+  tab.press("y")
+  expect letters(tab) == "BL"
+  tab.click("Undo")
+  expect letters(tab) == "HL"
+  tab.press("y")
+  expect letters(tab) == "BL"
+}
+
+fn draft(tab: BrowserTab) {
+  choose(tab, "Make a dance")
+  tab.click("Call the steps")
+}
+
+test "a full draft can be changed, and keeps all nine of its calls" {
+  set_time_limit(120s)
+  tab = open_muted()
+  choose(tab, "Bonny Green Garters")
+  draft(tab)
+  call_out(tab, "HRHLHHLBR")
+  change(tab, 2, "Turn left")
+  if each(true, false) { tab.reload() }
+  call_out(tab, "H")
+  expect letters(tab) == "HLHLHHLBR" and commentary(tab) == "A dance can have no more than 9 calls."
+  keep_as(tab, "Mended")
+  expect tally(tab) == "0 calls, par 9" and marks(tab) == "0,1< 1,0v 2,0^ 5,3> 4,0< 2,3>"
+}
+
+test "a draft goes on past its dance's formation, and leaves that dance's calls alone" {
+  tab = open_muted()
+  call_out(tab, "RR")
+  draft(tab)
+  call_out(tab, "HLHRLL")
+  change(tab, 2, "Hop")
+  expect letters(tab) == "HHHRLL"
+  choose(tab, "Shepherd’s Hey")
+  expect letters(tab) == "RR"
+}
+
+test "while the offer is open, no key calls, previews, undoes or redoes" {
+  tab = open_muted()
+  if each(true, false) { draft(tab) }
+  call_out(tab, "HLH")
+  tab.press("z")
+  tab.click(numbered(1))
+  for key in "up down left right y ctrl+shift+z z ctrl+z r h".words() {
+    tab.press(key)
+    expect letters(tab) == "HL" and offer_title(tab) == "Change call 1"
+  }
+
+  for key in ["shift", "left"] { tab.key_down(key) }
+  expect preview(tab) == "" and tab.count(css(".hint")) == 0
+  for key in ["left", "shift"] { tab.key_up(key) }
+  tab.press(each("escape", "tab"))
+  tab.press("y")
+  expect letters(tab) == "HLH" and offer_title(tab) == ""
+}
+
+test "pressing elsewhere closes the offer, and does nothing else" {
+  tab = open_muted()
+  call_out(tab, "HL")
+  for target in [css(".call-hop"), css(".undo"), css(".again"), numbered(1), numbered(2)] {
+    box = tab.bounding_box(target)
+    tab.click(numbered(1))
+    expect offer_title(tab) == "Change call 1"
+    tab.point_at(css("html"), box.x + 20.0, box.y + 20.0)
+    tab.pointer_down()
+    tab.pointer_up()
+    expect letters(tab) == "HL" and offer_title(tab) == ""
+  }
+}
+
+test "after an offer that the mouse opened, the arrow keys still call" {
+  tab = open_muted()
+  call_out(tab, "HL")
+  change(tab, 1, each("Hop", "Hop back"))
+  for key in ["left", "right"] { tab.press(key) }
+  expect letters(tab)[1..] == "LLR"
+}
+
+test "a hint outlasts an offer, but not a change" {
+  tab = open_muted()
+  call_out(tab, "HH")
+  tab.click("Hint")
+  change(tab, 1, "Hop")
+  expect commentary(tab) == "Try “Hop”. It leads to a finish on call 4."
+  change(tab, 1, "Turn left")
+  expect tab.count(css(".hint")) == 0
+}
+
+test "a hint counts a change as one step to undo" {
+  tab = open_muted()
+  call_out(tab, "HLHH")
+  change(tab, 2, "Hop")
+  tab.click("Hint")
+  expect commentary(tab) == "Undo 4 steps to get back on course for par."
+  for _ in 0..4 { tab.click("Undo") }
+  tab.click("Hint")
+  expect commentary(tab) == "Try “Hop”. It leads to a finish on call 4."
+}
+
+test "wait and next can't be changed" {
+  tab = open_muted()
+  call_out(tab, "H")
+  for lag in [0, 2, 3] {
+    press_at(tab, css("li[data-lag='{lag}'] .tile"))
+    expect offer_title(tab) == ""
+  }
+
+  press_at(tab, css("li[data-lag='1'] .tile"))
+  expect offer_title(tab) == "Change call 1"
+}
+
+test "a dance that's finished or being watched can't be changed" {
+  is_own = each(true, false)
+  tab = open_muted(if is_own { "/" } else { "/?dance=shepherds-hey&calls=HHHR" })
+  if is_own { call_out(tab, "HHHR") }
+  tab.type("Beat", "3")
+  expect letters(tab) == "HHH" and [1, 2, 3].all(number => tab.is_disabled(numbered(number)))
+}
+
+test "the offer closes if another tab removes its dance" {
+  tab = open_muted()
+  draft(tab)
+  call_out(tab, "HL")
+  keep_as(tab, "Mine")
+  call_out(tab, "RR")
+  tab.click(numbered(2))
+  other = open_muted()
+  other.click("Dances")
+  other.click(css(".own .remove"))
+  other.click(css(".confirm button", text: "Remove"))
+  wait(100ms)
+  expect tally(tab) == "0 calls, par 4" and offer_title(tab) == ""
+  tab.press("up")
+  expect letters(tab) == "H"
+}
