@@ -15,7 +15,11 @@ pub fn open(index: Int, present: Call) {
 
 pub fn pick(step: Call) {
   Offer { index, present } = @offer else return
-  if step != present { caller.change(index, step) }
+  if step == present { return }
+  caller.change(index, step)
+
+  // If the focus went back to the call, left and right would move it in place of calling a turn.
+  Window.focus("ribbon")
 }
 
 // This has to be called whenever the dance changes too, as the offer belongs to the old one.

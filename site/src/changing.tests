@@ -218,3 +218,62 @@ test "the offer closes if another tab removes its dance" {
   tab.press("up")
   expect letters(tab) == "H"
 }
+
+fn press_all(tab: BrowserTab, keys: Str) {
+  for key in keys.words() { tab.press(key) }
+}
+
+test "the keyboard alone changes a call and goes on calling, and the change is one step" {
+  tab = open_muted()
+  press_all(tab, "up right down left left")
+  tab.press_in("How to play", "tab")
+  tab.press("tab")
+  expect tab.is_focused("Call 5: Turn left")
+  press_all(tab, "left left left left left right")
+  expect tab.is_focused("Call 2: Turn right") and letters(tab) == "HRBLL"
+  button = each("enter", "space")
+  press_all(tab, "{button} escape")
+  expect tab.is_focused("Call 2: Turn right") and offer_title(tab) == ""
+  tab.press(button)
+  expect tab.is_focused(offered("Turn right"))
+  tab.press("down")
+  expect tab.is_focused(offered("Hop"))
+  press_all(tab, "{button} right")
+  expect letters(tab) == "HHBLLR"
+  tab.press("z")
+  expect letters(tab) == "HHBLL"
+  tab.press("z")
+  expect letters(tab) == "HRBLL" and name_tags(tab) == ["A −3", "B −1", "C −5"]
+  tab.press("y")
+  expect letters(tab) == "HHBLL"
+  tab.press("y")
+  expect letters(tab) == "HHBLLR"
+}
+
+test "Tab leaves the ribbon from any call, for the buttons" {
+  tab = open_muted()
+  press_all(tab, "up right down")
+  tab.press_in("Call 3: Hop back", each("end", "home"))
+  tab.press("tab")
+  expect tab.is_focused("Hop")
+}
+
+test "a call that the arrows come to is scrolled into view, clear of the lists at the edges" {
+  tab = open_muted()
+  tab.resize(390, 800)
+  call_out(tab, "HRB" + "L".repeat(9))
+  tab.focus(numbered(12))
+  for key in ("left ".repeat(11) + "right ".repeat(11)).words() {
+    tab.press(key)
+    wait(100ms)
+    call = tab.bounding_box(css(":focus"))
+    expect 0.0 <= call.x and call.x + call.width <= 390.0
+    for edge in [css(".edge.left"), css(".edge.right")] {
+      if tab.count(edge) == 0 { continue }
+      list = tab.bounding_box(edge)
+      expect call.x + call.width <= list.x or list.x + list.width <= call.x
+    }
+  }
+
+  expect tab.is_focused(numbered(12)) and tally(tab) == "12 calls, par 4"
+}

@@ -16,6 +16,9 @@ fn hold(tab: BrowserTab, keys: Str) {
 
 fn tab_to_hop(tab: BrowserTab) {
   tab.press_in("How to play", "tab")
+
+  // The ribbon's latest call is a stop too, if it has one.
+  if tab.count(css(".ribbon .called")) > 0 { tab.press("tab") }
   tab.press("tab")
   expect tab.is_focused("Hop")
 }

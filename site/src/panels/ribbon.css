@@ -1,4 +1,4 @@
-.ribbon { display: flex; align-items: center; gap: 1rem; padding-inline: 1rem 0.6rem; }
+.ribbon { display: flex; align-items: center; gap: 1rem; padding-inline: 1rem 0.6rem; outline: none; }
 
 .caption { flex: none; width: 10.5rem; color: var(--muted-foreground); font-size: 0.8rem; line-height: 1.35; }
 .caption strong { display: block; color: var(--foreground); font: 700 1.1rem/1.5 var(--font-heading); }
@@ -15,6 +15,9 @@ ol {
   list-style: none;
   outline-offset: -2px;
   scrollbar-width: thin;
+
+  /* A call that gets the focus is scrolled clear of the lists at the edges, ring and all. */
+  scroll-padding-inline: 5.8rem;
 }
 
 li { display: grid; flex: none; grid-template-rows: 2.5rem 1.75rem 1rem; justify-items: center; width: 3.6rem; margin: 0; }

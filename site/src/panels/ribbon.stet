@@ -1,5 +1,6 @@
 // The history of calls, with each dancer under the one that their lag points to.
 import page
+import widgets/list_keys
 import ../caller
 import ../changing
 import ../rules/calls { Call }
@@ -17,7 +18,7 @@ pub view Ribbon(dance: Dance) {
 
   longest_lag = dance.dancers.map(dancer => dancer.lag).max() else 0
 
-  <div class="ribbon">
+  <div id="ribbon" class="ribbon" tabindex="-1">
     <p class="caption">
       <strong>"The calls so far"</strong>
       "Each dancer stands under the call that they’ll do next."
@@ -80,6 +81,7 @@ view Column(dance: Dance, lag: Int) {
       :waits => <span class="tile">"wait"</span>
       :repeats(call) => <Called
         index={dance.history.size - lag}
+        count={dance.history.size}
         call={call}
         key={dance.history.size}
       />
@@ -93,16 +95,28 @@ view Column(dance: Dance, lag: Int) {
   </li>
 }
 
-view Called(index: Int, call: Call) {
+// Tab stops only at the latest, since there may be hundreds. The arrows lead to the others.
+view Called(index: Size, count: Size, call: Call) {
+  fn move_focus(key: KeyEvent) {
+    if key.shift or key.alt or key.ctrl or key.meta { return }
+    move = list_keys.move_for(key.key, :row) else return
+    key.prevent_default()
+    if list_keys.item_after(move, index, count, :stop, _ => true) is some(next) {
+      Window.focus("call-{next}")
+    }
+  }
+
   <button
     id="call-{index}"
     class="plain tile called"
-    tabindex="-1"
+    tabindex={if index == count - 1 { 0 } else { -1 }}
     disabled={not caller.is_calling}
     aria-label="Call {index + 1}: {call.label}"
     aria-haspopup="menu"
     aria-expanded={changing.offer?.index == index}
     on.click={changing.open(index, call)}
+    on.keydown={move_focus(event)}
+    on.focus={Window.scroll_into_view("call-{index}")}
   >
     <small>"{index + 1}"</small>
     <CallIcon call={call}/>
