@@ -86,6 +86,11 @@ main {
 .offer [role="menuitemradio"] { --icon-size: 1.4rem; min-height: 2.75rem; font-size: 1rem; }
 .offer [aria-checked="true"] { font-weight: 700; }
 
+/* A phone on its side has no room for four rows, above the ribbon or below it. */
+@media (max-height: 32rem) {
+  .offer [role="menu"] { display: grid; grid-template-columns: 1fr 1fr; white-space: nowrap; }
+}
+
 .tip { color: var(--muted-foreground); font-size: 0.8rem; }
 
 @media (hover: none), (max-height: 44rem) {

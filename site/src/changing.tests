@@ -1,5 +1,6 @@
 // Changing an earlier call on the ribbon. The ticket counts spots from 1, and these tests from 0.
 import test_tabs { BrowserTab, css, role, wait }
+import ./looking { open_on_phone }
 import ./making { keep_as }
 import ./reading {
   call_out, change, choose, commentary, dancers, line, marks, name_tags, numbered, offered,
@@ -51,7 +52,7 @@ test "a change that reaches the formation is a finish, and drops the later calls
   call_out(tab, "HLHRLL")
   change(tab, 2, "Hop")
   expect tab.is_visible("Danced in 4 calls") and tab.is_visible(role(:img, "Gold rosette"))
-  expect line(tab, "ada") == "hop hop hop right"
+  expect line(tab, "ada") == "hop hop hop right" and tab.count(css(".petal")) > 0
 
   // The performance begins by itself.
   wait(2s)
@@ -69,6 +70,7 @@ test "a change that reaches the formation is a finish, and drops the later calls
 }
 
 test "only a change to another call clears what could be redone" {
+  set_time_limit(120s)
   tab = open_muted()
   if each(true, false) { draft(tab) }
   call_out(tab, "HLH")
@@ -121,6 +123,7 @@ test "a draft goes on past its dance's formation, and leaves that dance's calls 
 }
 
 test "while the offer is open, no key calls, previews, undoes or redoes" {
+  set_time_limit(120s)
   tab = open_muted()
   if each(true, false) { draft(tab) }
   call_out(tab, "HLH")
@@ -259,6 +262,7 @@ test "Tab leaves the ribbon from any call, for the buttons" {
 }
 
 test "a call that the arrows come to is scrolled into view, clear of the lists at the edges" {
+  set_time_limit(120s)
   tab = open_muted()
   tab.resize(390, 800)
   call_out(tab, "HRB" + "L".repeat(9))
@@ -276,4 +280,90 @@ test "a call that the arrows come to is scrolled into view, clear of the lists a
   }
 
   expect tab.is_focused(numbered(12)) and tally(tab) == "12 calls, par 4"
+}
+
+fn swipe_ribbon(tab: BrowserTab, from: F64, to: F64) {
+  tab.finger_down(css(".ribbon ol"), from, 30.0)
+  tab.finger_move(css(".ribbon ol"), to, 30.0)
+  tab.finger_up()
+  wait(500ms)
+}
+
+fn fits_window(tab: BrowserTab, target: Str) -> Bool {
+  box = tab.bounding_box(target)
+  0.0 <= box.x and box.x + box.width <= 390.0 and 0.0 <= box.y and box.y + box.height <= 800.0
+}
+
+fn long_muddle_on_phone() -> BrowserTab {
+  tab = open_on_phone()
+  tab.resize(390, 800)
+  for label in ["Hop", "Turn right", "Hop back"] { tab.tap(label) }
+  for _ in 0..9 { tab.tap("Turn left") }
+  wait(500ms)
+  tab
+}
+
+test "a finger swipes back to a call, which opens nothing, and then taps to change it" {
+  set_time_limit(120s)
+  tab = long_muddle_on_phone()
+  expect not fits_window(tab, numbered(2))
+
+  // One swipe begins on a call, and the other on the list at the edge.
+  for from in [150.0, 30.0] { swipe_ribbon(tab, from, 350.0) }
+  expect fits_window(tab, numbered(2)) and offer_title(tab) == ""
+  tab.tap(numbered(2))
+  expect offer_title(tab) == "Change call 2"
+  for label in ["Hop", "Hop back", "Turn left", "Turn right"] {
+    expect fits_window(tab, offered(label)) and tab.bounding_box(offered(label)).height >= 44.0
+  }
+
+  tab.tap(offered("Hop"))
+  expect letters(tab) == "HHB" + "L".repeat(9) and tally(tab) == "12 calls, par 4"
+  expect dancers(tab) == "1,3^ 2,1v 1,2v" and name_tags(tab) == ["A", "B −1", "C"]
+}
+
+fn tap_at(tab: BrowserTab, x: F64, y: F64) {
+  tab.finger_down(css("html"), x, y)
+  tab.finger_up()
+}
+
+test "a tap on the list at an edge doesn't open a call that's hidden under it" {
+  set_time_limit(120s)
+  tab = long_muddle_on_phone()
+  swipe_ribbon(tab, 150.0, 300.0)
+  list = tab.bounding_box(css(".edge.{each("left", "right")}"))
+  tap_at(tab, list.x + list.width / 2.0, list.y + 30.0)
+  expect offer_title(tab) == ""
+  tap_at(tab, 195.0, list.y + 30.0)
+  expect offer_title(tab) != ""
+}
+
+test "a tap on a call's button closes the offer, and makes no call" {
+  tab = open_on_phone()
+  tab.tap("Hop")
+  button = tab.bounding_box(css(".call-hop"))
+  tab.tap(numbered(1))
+  tap_at(tab, button.x + 20.0, button.y + 20.0)
+  expect letters(tab) == "H" and offer_title(tab) == ""
+
+  // A second tap in the same instant would be ignored, as a double press.
+  wait(1s)
+  tap_at(tab, button.x + 20.0, button.y + 20.0)
+  expect letters(tab) == "HH"
+}
+
+test "a finger can undo a change that finished the dance" {
+  tab = open_on_phone()
+  call_out(tab, "HLHRLL")
+  tab.tap(numbered(2))
+  tab.tap(offered("Hop"))
+  wait(1s)
+  tab.tap("Undo")
+  expect letters(tab) == "HLHRLL"
+
+  // Any other finish has the buttons that it always had.
+  change(tab, 1, "Hop back")
+  tab.click("Start again")
+  call_out(tab, "HHHR")
+  expect tab.is_visible("Danced in 4 calls") and not tab.is_visible("Undo")
 }

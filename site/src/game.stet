@@ -33,8 +33,11 @@ pub live is_from_link = @source == :link
 pub live friends_dance = saved.friends_dance(@piece)
 pub live has_attempt = not saved.attempt(@piece).is_empty()
 
-// This is true when the latest change was a call, which is then animated.
+// This is true when the latest change was a call or made a finish, and so is animated.
 pub var is_moving = false
+
+// This is true straight after a change has finished the dance, which may have dropped some calls.
+pub var is_finished_by_change = false
 
 // A hint lasts until the dance changes.
 pub var offered: Hint? = none
@@ -55,6 +58,8 @@ pub fn change(index: Int, step: Call) {
   @changes.change(edit @history, it => it = changed.history)
   keep_correction()
   if @current.is_finished() {
+    @is_finished_by_change = true
+    @is_moving = true
     sound.play_latest_beat(@current)
     finish()
   }
@@ -156,6 +161,7 @@ fn keep_correction() {
 
 fn settle() {
   @is_moving = false
+  @is_finished_by_change = false
   @offered = none
   changing.close()
 

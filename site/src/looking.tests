@@ -132,7 +132,7 @@ test "no key's preview shows in a performance, or outlasts it" {
   expect preview(tab) == ""
 }
 
-fn open_on_phone() -> BrowserTab {
+pub fn open_on_phone() -> BrowserTab {
   tab = open_blank_tab(browser: "phone")
   tab.add_touch_screen()
   tab.resize(390, 700)

@@ -40,6 +40,7 @@ pub view Result(on.browse) {
       }
       <button on.click={game.start_again()}>"Start again"</button>
       <button on.click={sharing.copy_link()}>"Copy link"</button>
+      if game.is_finished_by_change { <button on.click={game.take_back()}>"Undo"</button> }
     </fieldset>
     if game.friends_dance is some(sent) {
       <fieldset disabled={not @is_ready}>

@@ -59,6 +59,12 @@ li > small { color: var(--muted-foreground); font-size: 0.7rem; line-height: 1.3
   pointer-events: none;
 }
 
+/* The lists let a swipe through to the ribbon. These keep a press from the calls that they hide. */
+.frame:has(.edge.right) ol::before,
+.frame:has(.edge.left) ol::after { content: ""; position: sticky; z-index: 1; flex: none; width: 5.4rem; }
+ol::before { right: 0; margin-left: -5.4rem; }
+ol::after { left: 0; margin-right: -5.4rem; }
+
 .edge.left { left: 0; border-right: 1px solid var(--rule); }
 .edge.right { right: 0; border-left: 1px solid var(--rule); }
 .edge p { align-content: center; border-radius: 0.7rem; color: white; font-size: 0.72rem; line-height: 1; text-align: center; white-space: nowrap; }
