@@ -367,3 +367,9 @@ test "a finger can undo a change that finished the dance" {
   call_out(tab, "HHHR")
   expect tab.is_visible("Danced in 4 calls") and not tab.is_visible("Undo")
 }
+
+test "the help tells how to change a call" {
+  tab = open_muted()
+  tab.click("How to play")
+  expect tab.has_text(css(".help section"), "To change an earlier call and keep the rest, press it")
+}

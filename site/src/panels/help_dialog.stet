@@ -44,6 +44,11 @@ pub view HelpDialog(on.close) {
       "its button, hold a finger on it for half a second, Tab to it, or hold Shift with its "
       "arrow key."
     </Rule>
+    <Rule title="Mend a wrong call" sitters={[(:col, :south, 0)]}>
+      "To change an earlier call and keep the rest, press it on the ribbon and choose another, "
+      "and the side dances them all afresh. By keyboard, Tab to the latest call, go back with the "
+      "left arrow and press Enter."
+    </Rule>
     <div class="keys wide-only"><shortcuts.Sheet commands={keys.all}/></div>
   </dialog.Dialog>
 }
