@@ -1,7 +1,7 @@
 // Whatever a hint says to do, the player can do it.
 import random
 import test_tabs { BrowserTab }
-import ./reading { call_out, commentary, open_muted, tally }
+import ./reading { call_out, change, commentary, open_muted, tally }
 
 with test_tabs
 
@@ -59,7 +59,9 @@ fn obey_hint(tab: BrowserTab) {
     ["Undo", written, ..] => {
       count = written.replace(",", "").to_int() else panic("the hint has no count")
       for _ in 0..count { tab.press("z") }
-      expect calls_made(tab) == before - count
+      if hint.contains("call") { expect calls_made(tab) == before - count }
+      tab.press("h")
+      expect commentary(tab).ends_with("It leads to a finish on call 4.")
     }
     ["Start", "again", ..] => {
       tab.click("Start again")
@@ -81,6 +83,22 @@ test "every hint can be obeyed and leads to a finish, in a short muddle or one p
   tab = resumed("HH"[..rng.below(3)] + "L".repeat(length))
   for _ in 0..6 {
     for key in ["left", "z", "z z", "y", "r z"][rng.below(5)].words() { tab.press(key) }
+  }
+
+  for _ in 0..5 {
+    if tab.is_visible("Hint") { obey_hint(tab) }
+  }
+
+  expect tab.is_visible("Danced in {calls_made(tab)} calls")
+}
+
+test "every hint can be obeyed and leads to a finish, after calls have been changed" {
+  set_time_limit(120s)
+  var rng = random.new(each(0..6))
+  tab = resumed("HLLL")
+  for _ in 0..4 {
+    change(tab, 1 + rng.below(3), ["Hop", "Hop back", "Turn left"][rng.below(3)])
+    for key in ["left", "left z", "z y", "r z"][rng.below(4)].words() { tab.press(key) }
   }
 
   for _ in 0..5 {

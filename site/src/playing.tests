@@ -2,7 +2,7 @@
 import random
 import test_tabs { BrowserTab, css }
 import ./reading {
-  arrow, call_out, dancers, line, marks, name_tags, names, open_muted, ribbon, roster, thoughts,
+  arrow, call_out, change, dancers, line, marks, name_tags, names, open_muted, ribbon, roster, thoughts,
 }
 import ./rules/answers { shortest }
 import ./rules/cast
@@ -233,4 +233,28 @@ test "the page agrees with the model through calls, undo, redo and starting agai
 
   // The seeds are fixed, and this says that the last three still reach what the test is for.
   expect index < 9 or longest_lag > 5
+}
+
+test "a change shows what its calls give from the start, and one Undo gives back the old ones" {
+  set_time_limit(120s)
+  index = each(0, 3, 7, 11)
+  piece = programme.pieces[index]
+  tab = open_piece(piece)
+  var rng = random.new(index)
+  var plain = model_of(piece.figure, shortest[index][1..] + "LH")
+  call_out(tab, plain.letters)
+  for _ in 0..6 {
+    at = rng.below(plain.letters.size)
+    others = ["H", "B", "L", "R"].filter(other => other != plain.letters[at..at + 1])
+    letter = others[rng.below(3)]
+    changed = model_of(piece.figure, "{plain.letters[..at]}{letter}{plain.letters[at + 1..]}")
+    change(tab, at + 1, names_for(letter).1)
+    check_calling(tab, changed)
+    tab.press("z")
+    check_calling(tab, plain)
+    if changed.is_over() { continue }
+    tab.press("y")
+    check_calling(tab, changed)
+    plain = changed
+  }
 }
