@@ -2,7 +2,8 @@
 import random
 import test_tabs { BrowserTab, css }
 import ./reading {
-  arrow, call_out, change, dancers, line, marks, name_tags, names, open_muted, ribbon, roster, thoughts,
+  arrow, call_out, change, dancers, line, marks, name_tags, names, open_muted, ribbon, roster,
+  thoughts,
 }
 import ./rules/answers { shortest }
 import ./rules/cast

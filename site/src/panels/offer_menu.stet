@@ -18,7 +18,11 @@ pub view OfferMenu(offer: Offer) {
   >
     <p aria-hidden="true">{title}</p>
     for call in Call.all {
-      <menus.RadioItem checked={call == offer.present} autofocus={call == offer.present} on.click={changing.pick(call)}>
+      <menus.RadioItem
+        checked={call == offer.present}
+        autofocus={call == offer.present}
+        on.click={changing.pick(call)}
+      >
         <CallIcon call={call}/>
         {call.label}
       </menus.RadioItem>

@@ -179,7 +179,20 @@ pub fn Dance.with_call(self, index: Int, call: Call) -> Dance {
 
   var history = copy @history
   history[index] = call
-  replay(@figure, history)
+  changed = replay(@figure, history)
+
+  // Up to the change it goes as this dance did, so it can't reach the formation before then.
+  prove index < changed.history.size by {
+    if changed.history.size <= index { is_all_of(changed, self) }
+  }
+
+  prove every other: Dance {
+    if other.figure == @figure and other.history == changed.history { changed == other }
+  } by {
+    is_all_of(changed, other)
+  }
+
+  changed
 }
 
 // Returns how many dancers are on their marks, and facing the right way.
