@@ -45,8 +45,9 @@ undone, back to your own calls.
 While you call a dance or a draft, press a numbered call on the ribbon. An offer of the four calls
 says which number you're changing, and marks the one that's there now. By keyboard, Tab goes from the
 ribbon to its latest call, the left and right arrows go from call to call, and Enter or Space presses
-one. Once it's changed, the arrows call again. Scrolling opens nothing. "Wait" and "next" can't be
-changed, and nor can a dance that's finished or being watched.
+one. In the offer, up and down choose. Once a call is changed, the arrows call again. Scrolling opens
+nothing, and nor does pressing the list at an edge. "Wait" and "next" can't be changed, and nor can a
+dance that's finished or being watched.
 
 The chosen call takes that place, and the others keep theirs. The side is at once shown as those calls
 leave it, danced afresh from the start. If they reach the closing formation, the dance ends on that
@@ -158,6 +159,9 @@ A dance (dance.stet and figure.stet):
 - A dance is finished just when every dancer's spot and facing match their mark, and it then takes no
   more calls. The count of dancers in formation, and each one's trail, are those of the dance.
 - Nobody takes more than one hop or quarter turn on a beat.
+- Changing a call puts the chosen one in that place, and alters, moves or adds no other. Later calls
+  are only dropped if the dance is finished, so a draft keeps them all. The changed dance is just the
+  one that its calls give from the start, with every spot, facing, lag, bump and clash.
 
 Saves and links (calls.stet, progress.stet, attempts.stet and friends.stet):
 
@@ -193,15 +197,17 @@ Previews (looks.stet):
 
 Hints (hint.stet):
 
-- Given how many undos are left, a hint never asks for more than that, or for more than there are
-  calls. It only says to start again if Undo couldn't take back every call.
+- Given the calls that each undo would leave, a hint never asks for more undos than there are. If it
+  says to undo some calls, that many undos take back just those. It only says to start again if there
+  are calls, and Undo couldn't take back every one.
 
 Replaying, previewing and reading a finish from any text are proved to end without a panic, unless
 memory runs out. The other proofs cover calls that return.
 
-The proofs rely on four checks at run time, which panic if they fail: that a best or a friend's dance
+The proofs rely on six checks at run time, which panic if they fail: that a best or a friend's dance
 which is being saved is a finish of its piece, that a half-called one belongs to its piece, that a
-dance is only rewound to a beat that it has, and that a new dance's id isn't in use.
+dance is only rewound to a beat that it has, that a call which is being changed is there, that a hint
+finds a way to par if Undo can go back to the start, and that a new dance's id isn't in use.
 
 The proofs stop at rules/. They don't say that the page passes the rules the right calls, draws what
 they return, or saves only by recording. So these are only tested:
@@ -212,7 +218,9 @@ they return, or saves only by recording. So these are only tested:
   commentary and the rosettes are compared only with answers worked by hand.
 - That the dances' drawings are read rightly, and that each can be finished at par and in no fewer
   calls. For that, the model tries every shorter history.
-- That hints lead to a finish, and that the undos which are left are counted rightly.
+- That hints lead to a finish, after changes too, and that the undos which are left are listed rightly.
+- That the offer changes the call that was pressed, by mouse, finger and keyboard, and that closing it
+  changes nothing. That one Undo gives back the calls from before a change, and Redo makes it again.
 - When the mouse, a finger or a key begins and ends a preview, and that doing so changes no call, undo
   step or save.
 - That a bad link replaces nothing, and that watching a friend's dance costs no call and earns no
@@ -241,6 +249,7 @@ menu and selects no text was checked there by hand.
 | game.stet, show.stet | The dance that's being called, and the performance of a finished one |
 | making.stet, adding.stet | The draft, and the adding of a dance from it or from a link |
 | caller.stet | Whether the buttons and keys call for the game or for the draft |
+| changing.stet | The offer to change an earlier call, which panels/ribbon.stet opens |
 | looking.stet | The previews that are under way, which keys.stet and panels/call_pad.stet begin and end |
 | saved.stet, sharing.stet, keys.stet, sound.stet | Storage, links, the keyboard and Web Audio |
 | stage/ | The SVG picture. site/motion.css animates it |
@@ -250,8 +259,8 @@ To add a dance, draw it in rules/programme.stet, and put a shortest answer in ru
 To change a rule, change rules/model.tests too, but don't have it call the real rules. Kept
 dances' pars would then have to be worked out again.
 
-The page uses Stet's look, icons, dialog, toasts, shortcuts and extra/undo. It leaves extra/data_table,
-since the score is a drawing and the roster a short list in a fixed order, with nothing to sort or
-filter. It leaves tooltips too, since resting on a call already shows its preview. The maker's two
-steps aren't tabs, whose arrow keys would fight with the calls'. Its green uses neither extra/sortable
-nor list_keys, which are for lists in an order, and not for spots in rows and columns.
+The page uses Stet's look, icons, dialog, menus, list_keys, toasts, shortcuts and extra/undo. It leaves
+extra/data_table, since the score is a drawing and the roster a short list in a fixed order, with
+nothing to sort or filter. It leaves tooltips too, since resting on a call already shows its preview.
+The maker's two steps aren't tabs, whose arrow keys would fight with the calls'. Its green uses neither
+extra/sortable nor list_keys, which are for lists in an order, and not for spots in rows and columns.
