@@ -373,3 +373,15 @@ test "the help tells how to change a call" {
   tab.click("How to play")
   expect tab.has_text(css(".help section"), "To change an earlier call and keep the rest, press it")
 }
+
+test "a click on a finished dance's call doesn't take the arrow keys from the caller" {
+  tab = open_muted()
+  press_all(tab, "up up up right")
+  wait(500ms)
+  box = tab.bounding_box(numbered(2))
+  tab.point_at(css("html"), box.x + 20.0, box.y + 20.0)
+  tab.pointer_down()
+  tab.pointer_up()
+  press_all(tab, "z left")
+  expect letters(tab) == "HHHL" and offer_title(tab) == ""
+}

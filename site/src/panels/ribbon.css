@@ -37,10 +37,12 @@ li > small { color: var(--muted-foreground); font-size: 0.7rem; line-height: 1.3
 
 .tile.next { border-color: var(--primary-text); color: var(--primary-text); font-weight: 700; }
 .tile.called { border: 0; background: var(--bottle-green); color: #fffdf6; touch-action: manipulation; }
-.tile.called:enabled:hover { background: #3a7449; }
-.tile.called:disabled { opacity: 1; cursor: default; }
+.tile.called:hover { background: #3a7449; }
 .tile.called[aria-expanded="true"] { box-shadow: 0 0 0 3px #e3a81c; }
 .tile small { position: absolute; top: 0.1rem; left: 0.25rem; color: inherit; font-size: 0.6rem; }
+
+/* A disabled button would hide a click from the ribbon, which then couldn't refuse the focus. */
+.tile.called:disabled { opacity: 1; pointer-events: none; }
 
 /* Up to six can share a lag, so their tokens overlap when they must. */
 .tokens { display: grid; grid-auto-columns: minmax(0, 1.5rem); grid-auto-flow: column; place-items: end center; max-width: 3rem; }
