@@ -136,7 +136,9 @@ Decided here, where the brief is silent:
 
 ## What's proved, and what's tested
 
-These are proved for any side, green and history, by the claims in site/src/rules.
+These are proved for any side, green and calls, by the claims in site/src/rules. The proofs cover the
+rules alone. That the page hands them the right calls, shows their answers and saves them is only
+tested.
 
 A beat (green.stet, calls.stet, bumps.stet and beat.stet):
 
@@ -145,72 +147,72 @@ A beat (green.stet, calls.stet, bumps.stet and beat.stet):
   or has an obstacle. A turn is a quarter turn the way that was called.
 - Dancers who aim for the same spot stay put. Nobody shares a spot, passes through another dancer,
   leaves the green or stands on an obstacle.
-- A dancer only bumps if another aims for the same spot, or is held on it by a bump of their own.
-  Bumps can't be each other's only cause, so a file or a ring with a clear way all go.
-- A lag changes only by a bump, which adds one, or by a clash, which makes it 0. Just those who end a
-  beat face to face clash.
+- A dancer only bumps if someone else aims for that spot, stays on it, or comes the other way. So
+  dancers who follow one another in a file or a ring all move, if their way is clear.
+- A lag changes only by a bump, which adds one, or by a clash, which makes it 0. Neighbours who end a
+  beat face to face clash, and nobody else does.
 
 A dance (dance.stet and figure.stet):
 
-- Every beat follows by those rules from the start and the calls up to then. A replay makes all the
-  calls that it's given, in order, as far as the formation. Rewinding gives the dance as it stood.
-- The cue for a lag is the call that a dancer with that lag does next, and the preview of a call is
-  the beat that the call brings.
+- Every beat follows by those rules from the start and the calls up to then. The calls are all danced,
+  in order, until the formation is reached. Going back to a beat gives the dance as it stood then.
+- The next step that's given for a dancer is the one that they then perform. A call's preview is the
+  beat that the call then brings.
 - A dance is finished just when every dancer's spot and facing match their mark, and it then takes no
-  more calls. The count of dancers in formation, and each one's trail, are those of the dance.
+  more calls. The count of dancers in formation is right, and so is each one's trail.
 - Nobody takes more than one hop or quarter turn on a beat.
 - Changing a call puts the chosen one in that place, and alters, moves or adds no other. Later calls
-  are only dropped if the dance is finished, so a draft keeps them all. The changed dance is just the
-  one that its calls give from the start, with every spot, facing, lag, bump and clash.
+  are only dropped if the dance is finished, so a draft keeps them all. Every spot, facing, lag, bump
+  and clash is then just as if you had made those calls from the start.
 
 Saves and links (calls.stet, progress.stet, attempts.stet and friends.stet):
 
-- Written calls read back as the same calls, and text with any other character is refused.
-- Every finish of a piece is accepted when it's read back, and comes back beat for beat. Nothing is
-  accepted unless its calls finish that piece.
-- Recording a finish keeps the shorter of it and the best so far, or the earlier if they tie. So it
-  never loses a best or makes one worse, and it leaves the other pieces' bests alone.
-- A half-called dance that's been kept comes back with the same calls, and a finished one starts
-  afresh. Keeping one leaves the other pieces' calls alone.
-- A friend's dance that's been kept comes back beat for beat, in place of any earlier one, and leaves
-  the other pieces' alone. Whatever was saved, only a finish of that piece comes back.
-- Forgetting a piece's best, half-called dance or friend's dance leaves the other pieces' alone.
+- Calls are written as the letters H, B, L and R, and read back as the same calls. Text with any other
+  character is refused.
+- Any finish reads back beat for beat. A best or a friend's dance is only accepted if its calls finish
+  that dance, and any calls after the finish are ignored. They may not be the calls that your friend
+  made: a link's calls can be damaged and still finish (bug 2 in REVIEWS.md).
+- A new finish only replaces your best if it's shorter. So it never loses a best or makes one worse.
+- A half-called dance reads back with the calls that were last saved, and a finished one starts afresh.
+- A friend's dance that's saved takes the place of any earlier one for that dance.
+- Saving or forgetting a best, a half-called dance or a friend's dance leaves other dances' alone.
 
 Your own dances (setup.stet, draft.stet, search.stet, puzzle.stet, repertoire.stet and link.stet):
 
-- A green passes just when its size and side are within the limits, and everything is on a spot of its
-  own. A change either leaves a green that passes, or is refused and changes nothing.
+- A green is allowed just when its size and its number of dancers are within the limits, and everything
+  is on a spot of its own. An edit either leaves such a green, or is refused and changes nothing.
 - A draft dances every one of its calls.
 - A dance is added with a par of 1 to 9. It can be finished in that many calls, and in no fewer. Par is
-  found for every puzzle whose start and formation pass and differ, and that nine calls can finish.
-- Whatever was saved, a dance is only listed if it can be finished in its par. That none is shorter
-  isn't worked out again, so a save that's edited by hand could have a par that's too high.
-- Adding a dance puts it last and leaves the others as they were, unless one is found to be the same,
-  and then it changes nothing. Removing one leaves the others, in their order.
-- A puzzle that's written for a link reads back with the same title, green, start and formation, and a
-  dance that's been added gives back just the puzzle that it came from.
+  always found if the start and the formation are allowed and differ, and nine calls are enough.
+- Whatever was saved, a dance is only listed if it can be finished in its par. A save that's edited by
+  hand could have a par that's too high.
+- Adding a dance puts it last and leaves the others as they were. If it's found to be there already,
+  nothing changes. Removing one leaves the others, in their order.
+- A link that arrives whole has your dance's title, green, start and formation.
 
 Previews (looks.stet):
 
-- One that begins is the one that shows, unless it was already under way. One that ends is gone, and
-  the others keep their order.
+- The latest preview to begin is the one that's chosen. One that ends is gone, and the others keep
+  their order.
 
 Hints (hint.stet):
 
-- Given the calls that each undo would leave, a hint never asks for more undos than there are. If it
-  says to undo some calls, that many undos take back just those. It only says to start again if there
-  are calls, and Undo couldn't take back every one.
+- A hint never asks for more undos than there are. If it says to undo some calls, that many undos take
+  back just those. Both rely on a list of what each undo would leave, and making that is only tested.
+- A hint only says to start again if you have calls, and Undo couldn't take back every one. This is
+  checked each time that it would say so.
 
-Replaying, previewing and reading a finish from any text are proved to end without a panic, unless
-memory runs out. The other proofs cover calls that return.
+Dancing a list of calls, previewing a call and reading a finish from any text are proved to end without
+a panic, unless memory runs out. The other proofs only say what's true if the code gets to its end.
 
-The proofs rely on six checks at run time, which panic if they fail: that a best or a friend's dance
-which is being saved is a finish of its piece, that a half-called one belongs to its piece, that a
-dance is only rewound to a beat that it has, that a call which is being changed is there, that a hint
-finds a way to par if Undo can go back to the start, and that a new dance's id isn't in use.
+The proofs rely on these checks too, which are made on every call, and panic if they fail:
 
-The proofs stop at rules/. They don't say that the page passes the rules the right calls, draws what
-they return, or saves only by recording. So these are only tested:
+- A best or a friend's dance that's being saved is a finish of that dance, and half-called calls are
+  saved under their own dance.
+- A beat that's gone back to, or a call that's being changed, is there.
+- A new dance's id isn't in use.
+
+These are only tested:
 
 - All that the page shows. The green, the name tags, the bubbles, the ribbon, the roster, the preview,
   the performance and its score are read back, and compared with answers worked by hand and with a
@@ -225,15 +227,16 @@ they return, or saves only by recording. So these are only tested:
   step or save.
 - That a bad link replaces nothing, and that watching a friend's dance costs no call and earns no
   rosette.
-- That each change to a green does what was asked, that the dancers get their usual lags, which titles
+- That each edit to a green does what was asked, that the dancers get their usual lags, which titles
   are allowed, and which dances count as the same.
-- That a link which is cut short, or has a character lost or changed, is refused. A result link that
-  has lost all of `&calls=…` is a good puzzle link, and opens as one.
+- That a link is refused if its puzzle is cut short, or has a character lost or changed. That doesn't
+  cover a result link's calls. One that has lost all of `&calls=…` opens as a puzzle link.
 - That making, receiving and removing a dance on the page leave other dances' calls and bests alone,
   with several tabs too. That a draft survives a reload, and that a slow par can be cancelled.
 - The tags on marks, the thumbnails' obstacles, and who is listed at the ribbon's edges.
 - That the score follows the beat, in windows from 320 to 1,280 pixels wide.
-- That the page keeps a half-called dance after every change, and brings it back on every return.
+- That the page saves a half-called dance after every change, and brings it back after a reload or a
+  visit to another dance. The browser's Back button can lose calls (bug 1 in REVIEWS.md).
 - Undo, the keyboard, the browser's storage, and making and following a link. That includes two tabs
   that finish the same dance.
 
