@@ -1,6 +1,7 @@
 // Helpers that play the page, and read back what it draws.
 import test_tabs { BrowserTab, css, open_tab, wait }
 import ./rules/answers { called }
+import ./rules/calls { Call }
 import ./rules/link
 import ./rules/puzzle { Puzzle }
 
@@ -16,6 +17,16 @@ pub fn call_out(tab: BrowserTab, letters: Str) {
 }
 
 pub fn numbered(number: Int) -> Text { css(".ribbon [aria-label^='Call {number}:']") }
+
+// Returns the numbered calls on the ribbon, as in "HHL".
+pub fn letters_called(tab: BrowserTab) -> Text {
+  List
+    .filled_by(tab.count(css(".ribbon .called")), i => {
+      name = tab.name_of(numbered(i + 1))
+      Call.all.first_where(call => name == "Call {i + 1}: {call.label}")?.letter else "?"
+    })
+    .join("")
+}
 
 pub fn offered(label: Str) -> Text { css(".offer [role=menuitemradio]", text: label) }
 

@@ -1,0 +1,107 @@
+// Back and Forward bring a page out of the browser's cache, after another page of the same tab has
+// had the tab's storage. A test tab has no such cache, so here each page has a test tab of its own,
+// and they hand the storage over. test/back.py tries the real thing.
+import random
+import test_tabs { BrowserTab }
+import ./reading { call_out, choose, follow, letters_called, open_muted, title }
+
+with test_tabs
+
+table Place | title: Str {
+  hey       | "Shepherd’s Hey"
+  gardens   | "Country Gardens"
+  draft     | "Call the steps"
+}
+
+// What one page is at, under any draft.
+data View { dance: Place = :hey, is_watching: Bool = false }
+
+// One tab with two pages in its history, and the calls that the player has left in each place.
+type Visit {
+  pages: List<BrowserTab>,
+  views: List<View> = [View {}, View {}],
+  front: Int = 0,
+  letters: List<Text> = ["", "", ""],
+  is_drafting: Bool = false,
+}
+
+fn Visit.tab(self) -> BrowserTab { @pages[@front] }
+
+fn Visit.place(self) -> Place {
+  if @is_drafting { :draft } else { @views[@front].dance }
+}
+
+fn Visit.is_watching(self) -> Bool { not @is_drafting and @views[@front].is_watching }
+
+fn Visit.turn_page(edit self) {
+  left = @tab()
+  @front = 1 - @front
+  for key in left.stored_keys(:session) {
+    @tab().store(:session, key, left.stored(:session, key))
+
+    // A write to its key in :local has a slot look again, as it does when its page comes back.
+    for text in [some("nudge"), none] { @tab().store(:local, key, text) }
+  }
+}
+
+fn Visit.go_to(edit self, place: Place) {
+  choose(@tab(), if place == :draft { "Back to your draft" } else { place.title })
+  @is_drafting = place == :draft
+  if place != :draft { @views[@front] = View { dance: place } }
+}
+
+fn Visit.follow_link(edit self) {
+  follow(@tab(), "/?dance=country-gardens&calls=HLHL")
+  @is_drafting = false
+  @views[@front] = View { dance: :gardens, is_watching: true }
+}
+
+// Turns alone finish neither dance.
+fn Visit.call(edit self, letter: Str) {
+  at = Int(@place())
+  if @is_watching() or @letters[at].size == 9 { return }
+  call_out(@tab(), letter)
+  @letters[at] += letter
+}
+
+fn Visit.undo(edit self) {
+  at = Int(@place())
+  if @is_watching() and @letters[at] != "" {
+    @tab().click("Back to your dance")
+    @views[@front].is_watching = false
+  }
+
+  @tab().press("z")
+  @letters[at].truncate(max(0, @letters[at].size - 1))
+}
+
+fn Visit.check(self) {
+  expect title(@tab()) == @place().title
+  expect @tab().is_visible("A friend danced this in 4 calls") == @is_watching()
+  if not @is_watching() { expect letters_called(@tab()) == @letters[Int(@place())] }
+}
+
+test "whichever page comes back, each dance and the draft have their calls, to undo one by one" {
+  set_time_limit(120s)
+  var rng = random.new(each(0..8))
+  var visit = Visit { pages: [open_muted(), open_muted()] }
+  choose(visit.tab(), "Make a dance")
+  visit.tab().click("Call the steps")
+  visit.go_to(:hey)
+  for _ in 0..40 {
+    match rng.below(16) {
+      0..=3 => visit.turn_page()
+      4..=6 => visit.undo()
+      7 | 8 => visit.go_to(Place.all[rng.below(3)])
+      9 => visit.follow_link()
+      else => visit.call(["L", "R"][rng.below(2)])
+    }
+
+    visit.check()
+  }
+
+  for place in Place.all {
+    visit.go_to(place)
+    visit.check()
+  }
+}
