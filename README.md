@@ -8,7 +8,7 @@ It's written in Stet, whose pages are experimental. It has only been tried in Ch
 
     stet run --watch    # serves it at http://127.0.0.1:8080, and needs Node 22.15 or later
     stet prove          # proves the rules
-    stet test           # runs the tests, some of them in Chromium
+    stet test           # runs the tests, some of them in Chromium. --scripts adds test/back.py
     stet release        # writes the site to site/dist
 
 ## Playing
@@ -33,6 +33,9 @@ There are twelve dances, for three to six dancers. Par is the fewest calls possi
 rosette. Up to three more earns silver, and any other finish bronze. The browser keeps your best
 finish of each dance. One that's half called waits for you, even if you reload, watch a best or go to
 another dance. While a finished dance is performed, its score scrolls to each beat as it comes.
+
+After the browser's Back or Forward, every dance and the draft have the calls that you last left them
+with in that tab. Undo may then take them back one at a time, as it does after a reload.
 
 "Copy link" gives a friend your dance to watch or to match, and earns them no rosette. Their tab keeps
 the latest good link for each dance until it's closed. Its count and "Watch your friend's dance" show
@@ -103,6 +106,7 @@ Whatever changes, these must hold:
 6. Making, receiving or removing a dance never changes another dance, or your calls or best in it.
 7. After a change, everyone stands, faces and lags just as if you had made those calls from the start.
 8. One Undo straight after a change gives back exactly the calls that you had.
+9. Back, Forward and reloading never cost you a call of an unfinished dance or a draft.
 
 ## Limits
 
@@ -236,7 +240,9 @@ These are only tested:
 - The tags on marks, the thumbnails' obstacles, and who is listed at the ribbon's edges.
 - That the score follows the beat, in windows from 320 to 1,280 pixels wide.
 - That the page saves a half-called dance after every change, and brings it back after a reload or a
-  visit to another dance. The browser's Back button can lose calls (bug 1 in REVIEWS.md).
+  visit to another dance.
+- That a page which Back or Forward brings out of the browser's cache has the latest calls, and undoes
+  them. Stet's test tabs have no such cache, so test/back.py drives a Chromium that has.
 - Undo, the keyboard, the browser's storage, and making and following a link. That includes two tabs
   that finish the same dance.
 

@@ -108,6 +108,13 @@ task leave_removed_piece {
   saved.note_visit(first)
 }
 
+// Back and Forward can bring this page out of the browser's cache, with its vars as they were,
+// after another page of the tab has gone on calling. A dance that's being watched is left to play.
+pub fn catch_up() {
+  @changes = one_at_a_time(saved.attempt(@piece))
+  if @source == :attempt { switch_to(saved.attempt(@piece), :attempt) }
+}
+
 pub fn return_to_attempt() {
   switch_to(saved.attempt(@piece), :attempt)
   saved.note_visit(@piece)

@@ -12,8 +12,13 @@ import ./saved
 import ./show
 import ./sound
 
-live slot =
-  storage.slot<Draft?>("dancers-a-beat-behind.draft", none, area: :session, shows_notice: false)
+live slot = storage.slot<Draft?>(
+  "dancers-a-beat-behind.draft",
+  none,
+  area: :session,
+  shows_notice: false,
+  on.outside_change: catch_up(),
+)
 
 pub live has_draft = @slot.value is not none
 
@@ -109,6 +114,12 @@ pub fn note_kept(kept: puzzle.Puzzle) {
   if @slot.value?.puzzle() == kept and not saved.has_unsaved_pieces { give_up() }
 }
 
+// After Back or Forward, the draft is as another page of the tab left it.
+fn catch_up() {
+  @changes = game.one_at_a_time(@slot.value?.history else [])
+  settle()
+}
+
 // The buttons are replaced, and then nothing is heard to leave them.
 fn switch_to(next: Draft?) {
   looking.end_all()
@@ -119,6 +130,10 @@ fn switch_to(next: Draft?) {
 
 fn save(next: Draft?) {
   @slot.set(next)
+  settle()
+}
+
+fn settle() {
   @is_moving = false
   @refusal = none
   changing.close()

@@ -2,6 +2,7 @@
 // attempts and links.
 import page
 import storage
+import ./game
 import ./rules/attempts { Attempts }
 import ./rules/calls { Call }
 import ./rules/dance { Dance }
@@ -15,8 +16,13 @@ import ./rules/repertoire { Repertoire }
 live slot = storage.slot("dancers-a-beat-behind", Progress {})
 
 // This is saved at every call, which is too often for a notice if storage is full.
-live attempts =
-  storage.slot("dancers-a-beat-behind.attempts", Attempts {}, area: :session, shows_notice: false)
+live attempts = storage.slot(
+  "dancers-a-beat-behind.attempts",
+  Attempts {},
+  area: :session,
+  shows_notice: false,
+  on.outside_change: game.catch_up(),
+)
 
 live friends = storage.slot("dancers-a-beat-behind.friends", Friends {}, area: :session)
 
