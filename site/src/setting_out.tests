@@ -9,9 +9,9 @@ import ./rules/answers { rhyz }
 with test_tabs
 
 // Spots are counted from 1 here, as a player counts them.
-fn spot(column: Int, row: Int) -> Text { css("[aria-label^='Column {column}, row {row}:']") }
+pub fn spot(column: Int, row: Int) -> Text { css("[aria-label^='Column {column}, row {row}:']") }
 
-fn setting_out(dance: Str = "Shepherd’s Hey") -> BrowserTab {
+pub fn setting_out(dance: Str = "Shepherd’s Hey") -> BrowserTab {
   tab = open_muted()
   choose(tab, dance)
   choose(tab, "Make a dance")
