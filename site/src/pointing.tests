@@ -1,4 +1,5 @@
 // What the mouse and a finger act on in the picture, while a green is set out.
+import random
 import test_tabs { BrowserTab, css }
 import ./reading { commentary, dancers }
 import ./setting_out { setting_out, spot }
@@ -54,4 +55,50 @@ test "a drag may pass over anything, but has to end on a free spot" {
   expect commentary(tab) == "That would put Ada and Ben on one spot."
   drag(tab, [corner, sky(tab)], 5.0)
   expect dancers(tab) == "4,0> 2,0v 1,2v"
+}
+
+// These are the picture's own units, in which a spot is 100 by 84 and the green begins at 0, 0.
+fn point_in_picture(tab: BrowserTab, x: Int, y: Int) { tab.point_at(css(".stage"), F64(x), F64(y)) }
+
+// Returns a place in a spot, which is as often at its very edge as not. It may be just off the
+// green.
+fn draw_place(edit rng: random.Rng) -> (Int, Int) {
+  (column, row) = (rng.below(7) - 1, rng.below(6) - 1)
+  (x, y) = (column * 100 + [1, 30, 70, 99][rng.below(4)], row * 84 + [1, 25, 60, 83][rng.below(4)])
+  (x.clamp(-25, 525), min(y, 360))
+}
+
+test "whatever way a drag goes, it ends on the spot where it's let go, or changes nothing" {
+  set_time_limit(120s)
+  (seed, tool, width) = each((0, "Move", 1280), (1, "Turn", 700), (2, "Sheep", 1000))
+  var rng = random.new(seed)
+  tab = setting_out()
+  tab.resize(width, 800)
+  tab.click(tool)
+  var side: List<(Int, Int)> = [(0, 3), (2, 0), (1, 2)]
+  for _ in 0..20 {
+    who = rng.below(3)
+    point_in_picture(tab, side[who].0 * 100 + 50, side[who].1 * 84 + 42)
+    tab.pointer_down()
+    var way = List<(Int, Int)>()
+    for _ in 0..=rng.below(3) { way.push(draw_place(edit rng)) }
+    if rng.below(5) == 0 { way.push((side[who].0 * 100 + 50, side[who].1 * 84 + 42)) }
+
+    // A press that never leaves its spot is a click.
+    spots = way.map(((x, y)) => (x.floor_div(100), y.floor_div(84)))
+    if spots.all(it => it == side[who]) { way.insert(0, (250, -140)) }
+    for (x, y) in way { point_in_picture(tab, x, y) }
+    tab.pointer_up()
+
+    to = spots[spots.size - 1]
+    if side.has(to) and to != side[who] {
+      expect commentary(tab).ends_with("on one spot.")
+    } else if 0 <= to.0 < 5 and 0 <= to.1 < 4 {
+      side[who] = to
+    }
+
+    places = side.map(((x, y)) => "{x},{y}")
+    expect dancers(tab) == "{places[0]}> {places[1]}v {places[2]}v"
+    expect tab.count(css(".obstacle, .held")) == 0
+  }
 }
