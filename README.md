@@ -69,7 +69,8 @@ nothing. While it's open, the keys for calls, previews, hints, undo, redo and st
 "Make a dance", under "Dances", begins a draft with the current dance's green and start.
 
 1. Set out the green: choose a tool, and press a spot of the picture. The mouse can also drag a
-   dancer. The arrow keys go from spot to spot, and Enter or Space presses one. The green is 3 to 6
+   dancer, by any path, to the spot where it lets go. Letting go off the green changes nothing.
+   The arrow keys go from spot to spot, and Enter or Space presses one. The green is 3 to 6
    spots wide and 3 to 5 deep, and has the first three to six dancers, with their usual lags. One who
    joins takes the first free spot. A change that would put two things on a spot, or anything off the
    green, is refused with a reason.
