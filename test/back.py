@@ -117,6 +117,9 @@ class Tab:
         for kind in ["keyDown", "keyUp"]:
             self.ask("Input.dispatchKeyEvent", type=kind, key=key, code=f"Key{key.upper()}")
 
+    def expect_title(self, title):
+        self.expect("document.querySelector('.heading h2').textContent", title)
+
     def expect_ribbon(self, letters):
         calls = [f"Call {i + 1}: {LABELS[letter]}" for i, letter in enumerate(letters)]
         self.expect("[...document.querySelectorAll('.ribbon .called')]"
@@ -158,10 +161,25 @@ def a_draft_that_is_newer_than_the_page_has_undo(tab):
     tab.expect_ribbon("HL")
 
 
+def a_reload_shows_the_dance_that_back_showed(tab):
+    tab.call_out("HL")
+    tab.visit("?dance=trunkles&calls=HHLHHL")
+    tab.back()
+    tab.expect_ribbon("HL")
+    tab.forward()
+    tab.reload()
+    tab.expect_title("Trunkles")
+    tab.back()
+    tab.expect_title("Shepherd’s Hey")
+    tab.reload()
+    tab.expect_ribbon("HL")
+
+
 CASES = [
     a_dance_keeps_its_calls,
     undo_takes_back_one_call_of_a_draft,
     a_draft_that_is_newer_than_the_page_has_undo,
+    a_reload_shows_the_dance_that_back_showed,
 ]
 
 

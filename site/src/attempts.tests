@@ -1,7 +1,7 @@
 // A dance that's half called is the player's work, and only they may take its calls away.
 import random
 import test_tabs { BrowserTab, css, wait }
-import ./reading { call_out, choose, dancers, open_muted, tally }
+import ./reading { call_out, choose, dancers, letters_called, open_muted, tally, title }
 import ./rules/answers { called, shortest }
 import ./rules/calls { Call }
 import ./rules/model { model_of }
@@ -196,4 +196,22 @@ test "a saved attempt that can't be read starts afresh" {
   call_out(tab, "H")
   tab.reload()
   expect tally(tab) == "1 call, par 4"
+}
+
+test "a reload shows this tab's dance, and a new tab the one that was chosen last" {
+  tab = open_muted("/?dance=trunkles&calls=HHLHHL")
+  tab.reload()
+  expect title(tab) == "Trunkles"
+  tab.click("Watch your friend’s dance")
+  tab.click("Watch")
+  wait(10s)
+  expect tab.is_visible("Beat 6 of 6") and tab.count(css(".rosette")) == 0
+  tab.click("Dances")
+  expect tab.is_visible("0 of 12 danced")
+  tab.click("Shepherd’s Hey")
+  call_out(tab, "HL")
+  choose(open_muted(), "Trunkles")
+  tab.reload()
+  expect title(tab) == "Shepherd’s Hey" and letters_called(tab) == "HL"
+  expect title(open_muted()) == "Trunkles"
 }

@@ -74,3 +74,14 @@ test "a dance that another tab removes closes here too, and comes back with noth
   expect tally(tab) == "0 calls, par 2" and tab.count(css(".friend")) == 0
   expect your_dances(other) == ["One: Par 2"]
 }
+
+test "a reload shows a dance that was sent, or Shepherd's Hey once that has been removed" {
+  (tab, other) = (open_muted(), open_muted())
+  follow(tab, "{link_to(made("One", hey, "HH"))}&calls=HH")
+  choose(other, "Trunkles")
+  tab.reload()
+  expect title(tab) == "One" and tab.is_visible("Your friend took 2 calls.")
+  tab.store(:local, "dancers-a-beat-behind.own", none, is_heard: false)
+  tab.reload()
+  expect title(tab) == "Shepherd’s Hey"
+}
