@@ -108,7 +108,7 @@ fn Player.make(edit self, move: Move) {
     }
     :choose(which) => if which != @at or @watched is not none or @has_finished() { @come_to(which) }
     :watch_best(which) | :follow_link(which) => @watched = which
-    :reload => @come_to(@at)
+    :reload => @come_to(@watched else @at)
   }
 }
 

@@ -56,6 +56,11 @@ fn Visit.follow_link(edit self) {
   @views[@front] = View { dance: :gardens, is_watching: true }
 }
 
+fn Visit.reload(edit self) {
+  @tab().reload()
+  @views[@front].is_watching = false
+}
+
 // Turns alone finish neither dance.
 fn Visit.call(edit self, letter: Str) {
   at = Int(@place())
@@ -81,19 +86,22 @@ fn Visit.check(self) {
   if not @is_watching() { expect letters_called(@tab()) == @letters[Int(@place())] }
 }
 
-test "whichever page comes back, each dance and the draft have their calls, to undo one by one" {
+test "a page that comes back or reloads shows what it did, with the tab's calls to undo one by one" {
   set_time_limit(120s)
   var rng = random.new(each(0..8))
   var visit = Visit { pages: [open_muted(), open_muted()] }
+  other_tab = open_muted()
   choose(visit.tab(), "Make a dance")
   visit.tab().click("Call the steps")
   visit.go_to(:hey)
-  for _ in 0..40 {
-    match rng.below(16) {
+  for _ in 0..50 {
+    match rng.below(20) {
       0..=3 => visit.turn_page()
       4..=6 => visit.undo()
       7 | 8 => visit.go_to(Place.all[rng.below(3)])
       9 => visit.follow_link()
+      10..=12 => visit.reload()
+      13 => choose(other_tab, ["Trunkles", "Country Gardens"][rng.below(2)])
       else => visit.call(["L", "R"][rng.below(2)])
     }
 
