@@ -34,8 +34,13 @@ rosette. Up to three more earns silver, and any other finish bronze. The browser
 finish of each dance. One that's half called waits for you, even if you reload, watch a best or go to
 another dance. While a finished dance is performed, its score scrolls to each beat as it comes.
 
+A reload shows the dance or draft that this tab was showing, or Shepherd's Hey if that dance has been
+removed. If you were watching a best or a friend's dance, it comes back to your own calls of that dance,
+with your friend's to hand. A new tab opens at the dance that was chosen last in any tab.
+
 After the browser's Back or Forward, every dance and the draft have the calls that you last left them
-with in that tab. Undo may then take them back one at a time, as it does after a reload.
+with in that tab. Undo may then take them back one at a time, as it does after a reload. If the browser
+hasn't kept the page in its cache, it shows what a reload would.
 
 "Copy link" gives a friend your dance to watch or to match, and earns them no rosette. Their tab keeps
 the latest good link for each dance until it's closed. Its count and "Watch your friend's dance" show
@@ -81,8 +86,9 @@ nothing. While it's open, the keys for calls, previews, hints, undo, redo and st
    that's the same as the start.
 
 The page works out par. If that takes over a second it says so, and can be cancelled, which changes
-nothing. A draft survives a reload. If you go to another dance or follow a link, it waits under
-"Dances". Giving it up, or beginning another in its place, asks first.
+nothing. A reload cancels it too, and a link's dance then isn't added until you open the link again.
+A draft survives a reload. If you go to another dance or follow a link, it waits under "Dances".
+Giving it up, or beginning another in its place, asks first.
 
 Kept dances are under "Your dances", oldest first, and are played as the twelve are. Making one earns
 no rosette, and "of 12" leaves them out. "Next dance" goes through them in order, and the twelfth
@@ -241,7 +247,7 @@ These are only tested:
 - The tags on marks, the thumbnails' obstacles, and who is listed at the ribbon's edges.
 - That the score follows the beat, in windows from 320 to 1,280 pixels wide.
 - That the page saves a half-called dance after every change, and brings it back after a reload or a
-  visit to another dance.
+  visit to another dance. That a reload shows this tab's dance or draft, whatever other tabs do.
 - That a page which Back or Forward brings out of the browser's cache has the latest calls, and undoes
   them. Stet's test tabs have no such cache, so test/back.py drives a Chromium that has.
 - Undo, the keyboard, the browser's storage, and making and following a link. That includes two tabs

@@ -180,8 +180,14 @@ test "a slow par says that it's working, and can be cancelled" with Pace = SlowD
   expect not tab.is_visible("Working out par…")
   wait(200ms)
   expect tab.is_visible("Working out par…")
-  ending = each("button", "escape", "patience")
-  if ending == "button" { tab.click("Cancel") } else if ending == "escape" { tab.press("escape") }
+  ending = each("button", "escape", "reload", "patience")
+  match ending {
+    "button" => tab.click("Cancel")
+    "escape" => tab.press("escape")
+    "reload" => tab.reload()
+    else => {}
+  }
+
   wait(5s)
   expect not tab.is_visible("Working out par…") and toasts(tab) == ""
   if ending == "patience" {

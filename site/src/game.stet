@@ -14,7 +14,7 @@ import ./sound
 // The player gets this long to enjoy the formation, before the dance is shown from the top.
 const applause = 1800ms
 
-pub var piece: Piece = saved.latest_piece()
+pub var piece: Piece = saved.opening_piece()
 
 // The calls are all that's stored. Every position and lag is worked out from them.
 var history = saved.attempt(@piece)
@@ -97,6 +97,13 @@ pub fn open(chosen: Piece) {
   }
 
   saved.note_visit(chosen)
+}
+
+// A reload comes back to this piece, whether the player chose it or came by a link or by Back.
+task note_shown_piece {
+  run while saved.shown_id != @piece.id
+
+  saved.note_shown(@piece)
 }
 
 // It may have been removed in this tab, or in another.

@@ -1,5 +1,5 @@
 // What the browser keeps: the player's progress and dances, which tabs share, and this tab's own
-// attempts and links.
+// place, attempts and links.
 import page
 import storage
 import ./game
@@ -23,6 +23,12 @@ live attempts = storage.slot(
   shows_notice: false,
   on.outside_change: game.catch_up(),
 )
+
+live shown =
+  storage.slot<Text?>("dancers-a-beat-behind.shown", none, area: :session, shows_notice: false)
+
+// The piece that this tab is at, or none if the tab is new.
+pub live shown_id = @shown.value
 
 live friends = storage.slot("dancers-a-beat-behind.friends", Friends {}, area: :session)
 
@@ -50,7 +56,12 @@ pub fn remove(piece: Piece) {
   @friends.change(it => it.forget(piece))
 }
 
-pub fn latest_piece() -> Piece { find(@slot.value.latest_piece) else programme.pieces[0] }
+// A new tab opens at the piece that was chosen last in any tab.
+pub fn opening_piece() -> Piece {
+  find(@shown_id else @slot.value.latest_piece) else programme.pieces[0]
+}
+
+pub fn note_shown(piece: Piece) { @shown.set(piece.id) }
 
 pub fn best_dance(piece: Piece) -> Dance? { @slot.value.best_dance(piece) }
 
