@@ -102,3 +102,47 @@ test "whatever way a drag goes, it ends on the spot where it's let go, or change
     expect tab.count(css(".obstacle, .held")) == 0
   }
 }
+
+// Presses a point that's given from the middle of a spot.
+fn press(tab: BrowserTab, column: Int, row: Int, offset: (Int, Int), by_finger: Bool = false) {
+  (x, y) = (column * 100 - 50 + offset.0, row * 84 - 42 + offset.1)
+  if by_finger {
+    tab.finger_down(css(".stage"), F64(x), F64(y))
+    tab.finger_up()
+  } else {
+    point_in_picture(tab, x, y)
+    tab.pointer_down()
+    tab.pointer_up()
+  }
+}
+
+const hat = (0, -56)
+const crown = (0, -65)
+
+test "a hat belongs to its dancer, even above the green" {
+  set_time_limit(120s)
+  by_finger = each(false, true)
+  tab = setting_out("Bonny Green Garters")
+  tab.click("Turn")
+  press(tab, 3, 2, hat, by_finger)
+  expect dancers(tab) == "0,3> 2,1v 1,0v 5,2< 2,0v 3,3^"
+  press(tab, 2, 1, (0, -60), by_finger)
+  expect dancers(tab) == "0,3> 2,1v 1,0< 5,2< 2,0v 3,3^"
+  point_in_picture(tab, 250, 126 + hat.1)
+  tab.pointer_down()
+  point_in_picture(tab, 350, 210)
+  tab.pointer_up()
+  expect dancers(tab) == "0,3> 3,2v 1,0< 5,2< 2,0v 3,3^"
+}
+
+test "a sheep is placed by the spot behind a crown, and Remove takes the crown's maypole" {
+  set_time_limit(120s)
+  tab = setting_out()
+  for target in ["Maypole", spot(4, 3), "Sheep"] { tab.click(target) }
+  press(tab, 4, 3, crown)
+  expect tab.name_of(spot(4, 2)) == "Column 4, row 2: sheep"
+  tab.click("Remove")
+  press(tab, 4, 3, crown)
+  expect tab.name_of(spot(4, 2)) == "Column 4, row 2: sheep"
+  expect tab.name_of(spot(4, 3)) == "Column 4, row 3: empty"
+}
