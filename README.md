@@ -73,12 +73,15 @@ nothing. While it's open, the keys for calls, previews, hints, undo, redo and st
 
 "Make a dance", under "Dances", begins a draft with the current dance's green and start.
 
-1. Set out the green: choose a tool, and press a spot of the picture. The mouse can also drag a
-   dancer, by any path, to the spot where it lets go. Letting go off the green changes nothing.
-   The arrow keys go from spot to spot, and Enter or Space presses one. The green is 3 to 6
-   spots wide and 3 to 5 deep, and has the first three to six dancers, with their usual lags. One who
-   joins takes the first free spot. A change that would put two things on a spot, or anything off the
-   green, is refused with a reason.
+1. Set out the green: choose a tool, and press the picture. Turning, removing, picking a dancer and
+   beginning a drag act on the dancer or obstacle that you see there, even above the green's edge, and
+   otherwise on the spot. A name tag or a bubble is part of its dancer. Placing an obstacle or putting
+   a dancer down goes by the spot. The mouse can drag a dancer, by any path, to the spot where it lets
+   go. Letting go off the green changes nothing, and a slip of five pixels is still a click. The arrow
+   keys go from spot to spot, and Enter or Space presses one. The green is 3 to 6 spots wide and 3 to 5
+   deep, and has the first three to six dancers, with their usual lags. One who joins takes the first
+   free spot. A change that would put two things on a spot, or anything off the green, is refused with
+   a reason.
 2. Call one to nine steps, with no marks or hints. A tenth is refused, and so has no preview. Going
    back to change the green keeps the calls, and dances them afresh.
 3. Give a title of 1 to 40 characters, after trimming. A letter with its accents, or an emoji, is one
@@ -114,6 +117,7 @@ Whatever changes, these must hold:
 7. After a change, everyone stands, faces and lags just as if you had made those calls from the start.
 8. One Undo straight after a change gives back exactly the calls that you had.
 9. Back, Forward and reloading never cost you a call of an unfinished dance or a draft.
+10. In setting out a green, you turn, move or remove just the thing that you pressed.
 
 ## Limits
 
@@ -238,6 +242,8 @@ These are only tested:
   step or save.
 - That a bad link replaces nothing, and that watching a friend's dance costs no call and earns no
   rosette.
+- That a press acts on what's drawn under the mouse or a finger, and that a drag ends where it's let
+  go. Only that every point of the green lies in a spot is proved, in stage/layout.stet.
 - That each edit to a green does what was asked, that the dancers get their usual lags, which titles
   are allowed, and which dances count as the same.
 - That a link is refused if its puzzle is cut short, or has a character lost or changed. That doesn't

@@ -234,3 +234,32 @@ test "on a crowded green, each tool acts on just what's seen, and things are put
     expect contents(tab) == green
   }
 }
+
+test "a click that slips off a hat is still a click, and Escape puts down whoever it picked" {
+  set_time_limit(120s)
+  tab = setting_out()
+  point_in_picture(tab, 250, -18)
+  tab.pointer_down()
+  point_in_picture(tab, 250, -21)
+  tab.pointer_up()
+  expect commentary(tab) == "Press the spot to move Ben to."
+  tab.press("escape")
+  expect commentary(tab) == "Press a dancer, and then the spot to move them to."
+}
+
+test "the spot that lights up under the mouse is the one that a press would act on" {
+  set_time_limit(120s)
+  tab = setting_out()
+  for (tool, lit) in [("Turn", "row 3: Old Col, facing south"), ("Sheep", "row 2: empty")] {
+    tab.click(tool)
+    point_in_picture(tab, 150, 210 + hat.1)
+    expect tab.name_of(css(".spot.hovered")) == "Column 2, {lit}"
+  }
+}
+
+test "a click with no pointer, as a screen reader makes, presses its spot" {
+  tab = setting_out()
+  tab.click("Turn")
+  tab.fire_event(spot(1, 4), "click")
+  expect dancers(tab) == "0,3v 2,0v 1,2v"
+}

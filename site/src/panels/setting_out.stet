@@ -63,6 +63,7 @@ pub view SettingOut(draft: Draft) {
       <Spots
         start={draft.start}
         held={@held}
+        is_placing={@held is not none or @tool is :maypole | :barrel | :sheep}
         on.press={press(value)}
         on.sweep={move(value.0, value.1)}
       />

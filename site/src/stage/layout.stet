@@ -26,6 +26,14 @@ pub fn spot_at(green: Green, across: Int, down: Int) -> Spot? {
 
 pub fn place(spot: Spot) -> Text { "translate({x(spot)} {y(spot)})" }
 
+// Whatever stands on a spot has this in `data-stands-on`, by which a press on it finds the spot.
+pub fn name(spot: Spot) -> Text { "{spot.x}-{spot.y}" }
+
+pub fn named(text: Str) -> Spot? {
+  (column, row) = text.cut('-')
+  Spot { x: try column.to_int(), y: try (try row).to_int() }
+}
+
 pub table degrees(facing: Facing) -> Int {
   :north => 0
   :east  => 90

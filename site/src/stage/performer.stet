@@ -18,6 +18,7 @@ pub view Performer(member: Member, dancer: Dancer, step: Step?, cue: Cue?) {
     class="performer {(step.map(it => motion.of(it)) else Motion.waits).name}"
     class.clashes={step?.is_clash == true}
     data-who={member.name}
+    data-stands-on={layout.name(dancer.pose.spot)}
     transform={layout.place(dancer.pose.spot)}
     style.color={member.color}
     style.--dx="{layout.x(to) - layout.x(from)}px"

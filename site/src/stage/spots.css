@@ -1,4 +1,5 @@
-.reach, .spot { fill: transparent; cursor: pointer; touch-action: manipulation; }
+.reach, .spot { fill: transparent; touch-action: manipulation; }
+.aiming { cursor: pointer; }
 
 .spot { stroke-width: 4; outline: none; }
 .spot.hovered { fill: #ffffff44; }
