@@ -1,0 +1,54 @@
+// A result link gives a friend exactly the calls that were made, or none.
+import test_tabs { BrowserTab, wait }
+import ./making { keep_as }
+import ./reading { call_out, choose, follow, open_muted, title, toasts, your_dances }
+import ./sharing { path_on_site }
+
+with test_tabs
+
+const damaged = "That link is damaged. Ask for it to be sent again."
+
+fn finish_and_copy(tab: BrowserTab, letters: Str) -> Text {
+  call_out(tab, letters)
+  wait(1s)
+  tab.click("Copy link")
+  path_on_site(tab.copied() else "")
+}
+
+fn link_from_gardens(letters: Str) -> Text {
+  tab = open_muted(browser: "caller")
+  choose(tab, "Country Gardens")
+  finish_and_copy(tab, letters)
+}
+
+fn link_from_own_dance(letters: Str) -> Text {
+  tab = open_muted(browser: "caller")
+  choose(tab, "Make a dance")
+  tab.click("Call the steps")
+  call_out(tab, letters)
+  keep_as(tab, "Mine")
+  finish_and_copy(tab, letters)
+}
+
+test "a link that has lost a call is refused, and an older link with those calls opens" {
+  set_time_limit(120s)
+  whole = link_from_gardens("BHLHL")
+  tab = open_muted(whole)
+  expect tab.is_visible("A friend danced this in 5 calls")
+  follow(tab, whole.replace("=BHLHL", "=HLHL"))
+  expect toasts(tab) == damaged and tab.is_visible("Your friend took 5 calls.")
+  follow(tab, "/?dance=country-gardens&calls=HLHL")
+  expect tab.is_visible("A friend danced this in 4 calls")
+}
+
+test "a link to one's own dance that has lost a call adds nothing" {
+  set_time_limit(120s)
+  whole = link_from_own_dance("HBHHHRL")
+  (second, third) = (open_muted(browser: "second"), open_muted(browser: "third"))
+  follow(second, whole)
+  expect second.is_visible("A friend danced this in 7 calls")
+  expect your_dances(second) == ["Mine: Par 5"]
+  follow(third, whole.replace("=HBHHHRL", "=BHHHRL"))
+  expect toasts(third) == damaged and your_dances(third) == []
+  expect title(third) == "Shepherd’s Hey"
+}
