@@ -122,7 +122,7 @@ fn bad_links() -> List<(Text, Text)> {
   ]
 }
 
-fn all_saved(tab: BrowserTab) -> List<Text?> {
+pub fn all_saved(tab: BrowserTab) -> List<Text?> {
   tab.stored_keys(:local).map(key => tab.stored(:local, key))
     + tab.stored_keys(:session).map(key => tab.stored(:session, key))
 }

@@ -1,5 +1,6 @@
 // A result link gives a friend exactly the calls that were made, or none.
 import test_tabs { BrowserTab, wait }
+import ./adding { all_saved }
 import ./making { keep_as }
 import ./reading { call_out, choose, follow, open_muted, title, toasts, your_dances }
 import ./sharing { path_on_site }
@@ -51,4 +52,37 @@ test "a link to one's own dance that has lost a call adds nothing" {
   follow(third, whole.replace("=HBHHHRL", "=BHHHRL"))
   expect toasts(third) == damaged and your_dances(third) == []
   expect title(third) == "Shepherd’s Hey"
+}
+
+// Returns all that the calls become if one is lost, added or changed, or if they're cut short.
+fn slips_in(letters: Str) -> Set<Text> {
+  var slips = Set<Text>()
+  for at in 0..=letters.size {
+    (before, from) = (letters[..at], letters[at..])
+    after = letters[min(at + 1, letters.size)..]
+    for slip in ["{before}", before + after] { slips.add(slip) }
+    for other in ["H", "B", "L", "R"] {
+      for slip in [before + other + from, before + other + after] { slips.add(slip) }
+    }
+  }
+
+  _ = slips.swap_remove(letters)
+  slips
+}
+
+test "whatever slip a copied link's calls have, it's refused and changes nothing" {
+  set_time_limit(180s)
+  (is_own, letters) = each((false, "BHLHL"), (true, "HBHHHRL"))
+  whole = if is_own { link_from_own_dance(letters) } else { link_from_gardens(letters) }
+  tab = open_muted("/?dance=country-gardens&calls=HLHL")
+  before = all_saved(tab)
+  for slip in slips_in(letters) {
+    follow(tab, whole.replace("calls={letters}", "calls={slip}"))
+    expect toasts(tab).starts_with("That link") and all_saved(tab) == before
+  }
+
+  follow(tab, whole.replace("&calls={letters}", ""))
+  expect toasts(tab).starts_with("That link") and all_saved(tab) == before
+  follow(tab, whole)
+  expect tab.is_visible("A friend danced this in {letters.size} calls")
 }
