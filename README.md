@@ -48,6 +48,10 @@ while they call that dance and on their result, which says how the two compare. 
 returns to a half-called dance, with its undo and redo. Starting again from a best or a link can be
 undone, back to your own calls.
 
+The link says how many calls it has, and has their checksum. If one is lost, added or changed, or the
+link is cut short among them, it's refused with a sentence and changes nothing. Links that were copied
+before they had this check still open, but their calls can't be checked.
+
 ## Changing an earlier call
 
 While you call a dance or a draft, press a numbered call on the ribbon. An offer of the four calls
@@ -118,6 +122,7 @@ Whatever changes, these must hold:
 8. One Undo straight after a change gives back exactly the calls that you had.
 9. Back, Forward and reloading never cost you a call of an unfinished dance or a draft.
 10. In setting out a green, you turn, move or remove just the thing that you pressed.
+11. A result link that has a check gives your friend exactly the calls that you made, or none.
 
 ## Limits
 
@@ -180,13 +185,15 @@ A dance (dance.stet and figure.stet):
   are only dropped if the dance is finished, so a draft keeps them all. Every spot, facing, lag, bump
   and clash is then just as if you had made those calls from the start.
 
-Saves and links (calls.stet, progress.stet, attempts.stet and friends.stet):
+Saves and links (calls.stet, progress.stet, attempts.stet, friends.stet and link.stet):
 
 - Calls are written as the letters H, B, L and R, and read back as the same calls. Text with any other
   character is refused.
 - Any finish reads back beat for beat. A best or a friend's dance is only accepted if its calls finish
-  that dance, and any calls after the finish are ignored. They may not be the calls that your friend
-  made: a link's calls can be damaged and still finish (bug 2 in REVIEWS.md).
+  that dance, and any calls after the finish are ignored.
+- A result link's check no longer fits its calls if there are more or fewer of them, or if one is
+  changed. That the page then refuses the link is only tested. Several changed calls are left to the
+  checksum, which misses about one such slip in four billion.
 - A new finish only replaces your best if it's shorter. So it never loses a best or makes one worse.
 - A half-called dance reads back with the calls that were last saved, and a finished one starts afresh.
 - A friend's dance that's saved takes the place of any earlier one for that dance.
@@ -246,8 +253,9 @@ These are only tested:
   go. Only that every point of the green lies in a spot is proved, in stage/layout.stet.
 - That each edit to a green does what was asked, that the dancers get their usual lags, which titles
   are allowed, and which dances count as the same.
-- That a link is refused if its puzzle is cut short, or has a character lost or changed. That doesn't
-  cover a result link's calls. One that has lost all of `&calls=…` opens as a puzzle link.
+- That a link is refused if its puzzle is cut short, or has a character lost or changed, and so is a
+  result link with any one slip in its calls. An own dance's result link that has lost both its check
+  and its calls opens as a puzzle link.
 - That making, receiving and removing a dance on the page leave other dances' calls and bests alone,
   with several tabs too. That a draft survives a reload, and that a slow par can be cancelled.
 - The tags on marks, the thumbnails' obstacles, and who is listed at the ribbon's edges.

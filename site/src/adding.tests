@@ -31,7 +31,8 @@ test "a puzzle link gives a friend the dance, and a result link the finish too" 
   follow(maker, link_to(rhyz))
   call_out(maker, "HLHRHL")
   (puzzle_link, result_link) = (copied(maker, "Copy puzzle link"), copied(maker, "Copy link"))
-  expect puzzle_link == link_to(rhyz) and result_link == "{puzzle_link}&calls=HLHRHL"
+  expect puzzle_link == link_to(rhyz)
+    and result_link == "{puzzle_link}&check=6.3113803344&calls=HLHRHL"
 
   tab = open_muted(browser: "friend")
   follow(tab, puzzle_link)

@@ -1,5 +1,5 @@
-// Links that carry a dance. One of the twelve is named, as in ?dance=trunkles&calls=HHLHHL. One of
-// the player's own is written out, as ?puzzle=…, and has calls only if it's from a result.
+// Links that carry a dance. One of the twelve is named, as in ?dance=trunkles&check=…&calls=HHLHHL.
+// One of the player's own is written out, as ?puzzle=…, and has calls only if it's from a result.
 import browser
 import router
 import widgets/toasts
@@ -14,8 +14,10 @@ import ./rules/puzzle
 pub action copy_link() {
   skip if running
 
+  // The check comes first, or a link that's cut short would pass for an older one, which has none.
+  letters = calls.write(game.current.history)
   await copy_query(
-    "{query_for(game.piece)}&calls={calls.write(game.current.history)}",
+    "{query_for(game.piece)}&check={link.check_of(letters)}&calls={letters}",
     "A friend can watch your dance, or try to match it.",
   )
 }
@@ -43,15 +45,20 @@ task follow_link {
   (id, written, letters) = (router.query("dance"), router.query("puzzle"), router.query("calls"))
   if id is none and written is none { return }
 
+  is_damaged = router.query("check") is some(check) and check != link.check_of(letters else "")
+
   // The link is used once, or a reload would drag the player back from a later piece.
   router.replace("?")
-  if written is some(text) {
+  if is_damaged {
+    refuse(damaged)
+  } else if written is some(text) {
     follow_puzzle(text, letters)
   } else if id is some(name) {
     follow_named(name, letters else "")
   }
 }
 
+const damaged = "That link is damaged. Ask for it to be sent again."
 const unfinished = "That link doesn’t hold a finished dance."
 const out_of_bounds = "That link’s dance breaks the rules for making one."
 
@@ -61,7 +68,7 @@ fn follow_named(id: Str, letters: Str) {
 }
 
 fn follow_puzzle(written: Str, letters: Text?) {
-  sent = link.read(written) else return refuse("That link is damaged. Ask for it to be sent again.")
+  sent = link.read(written) else return refuse(damaged)
   figure = sent.figure() else return refuse(out_of_bounds)
   if not puzzle.is_title(sent.title) { return refuse(out_of_bounds) }
   answer = letters else return adding.add(sent, :puzzle_link)

@@ -8,7 +8,7 @@ test "a finished dance can be copied as a link" {
   call_out(tab, "LRHHHR")
   wait(1s)
   tab.click("Copy link")
-  expect (tab.copied() else "").ends_with("/?dance=shepherds-hey&calls=LRHHHR")
+  expect (tab.copied() else "").ends_with("/?dance=shepherds-hey&check=6.375893600&calls=LRHHHR")
 }
 
 // Returns where a pasted link leads on its site. A friend's browser can't follow one that has none.
@@ -24,7 +24,7 @@ test "a copied link names the site, and has nothing left over from the player's 
   call_out(tab, "HHHR")
   wait(1s)
   tab.click("Copy link")
-  expect path_on_site(tab.copied() else "") == "/?dance=shepherds-hey&calls=HHHR"
+  expect path_on_site(tab.copied() else "") == "/?dance=shepherds-hey&check=4.3165161059&calls=HHHR"
 }
 
 test "a copied link gives a friend the same piece, and every step of it" {

@@ -1,5 +1,5 @@
 // A puzzle as a link carries it, in letters that need no escaping, with a checksum after a dot.
-// Without that, a slip in copying could give a friend some other dance.
+// Without that, a slip in copying could give a friend some other dance. A finish has a check too.
 import bytes
 import codec
 import crc
@@ -18,3 +18,20 @@ pub fn read(text: Str) -> Puzzle? {
 }
 
 pub proof fn reads_back(sent: Puzzle) { claim read(write(sent)) == sent }
+
+// What a result link says of its written calls: how many there are, and their checksum.
+pub fn check_of(letters: Str) -> Text { "{letters.size}.{crc.crc32(0, letters)}" }
+
+// Calls that are lost, added or cut short leave another number of them.
+pub proof fn check_shows_another_count(sent: Str, received: Str) {
+  claim if received.size != sent.size { check_of(received) != check_of(sent) }
+}
+
+pub proof fn check_shows_a_changed_call(sent: Str, received: Str, at: Int, letter: u8) {
+  require 0 <= at < sent.size and letter != sent[at]
+  require received.bytes == sent.bytes.with_item_at(at, letter)
+
+  claim check_of(received) != check_of(sent)
+
+  crc.crc32_shows_change(0, sent.bytes, at, letter)
+}
