@@ -126,9 +126,19 @@ Whatever changes, these must hold:
 
 ## Limits
 
-- A half-called dance ends with its tab, and so does a draft.
+- A half-called dance ends with its tab, and so does a draft, with its green and its calls.
 - A browser has no lock on its storage, so two tabs that save in the same instant may lose a best, or
-  a dance that's being added.
+  a dance that's being added. If several puzzle links open at once, a tab whose dance is lost shows
+  Shepherd's Hey and says nothing, and its link has to be opened again.
+- A reload keeps your calls, but not the Undo of a change or of starting again, nor any Redo. If a
+  change finished the dance, a reload leaves no calls and nothing to undo, though the best is kept.
+- A visit to another dance takes those away too, and so may Back or Forward. "Try it yourself" clears
+  your calls without asking, and Undo only brings them back until then.
+- Redo is only a key, so a phone has none.
+- Setting out a green has no undo. Choosing fewer dancers forgets where the others stood, unasked.
+- A title can be invisible, as a lone zero-width space is.
+- A reload while par is being worked out cancels it, and says nothing.
+- An older result link has no check, so one that's damaged may open as a dance that nobody danced.
 - If the page can't load its worker, as when it has gone offline, it works out par without one, and
   can't be cancelled meanwhile. The slowest puzzle that was tried took under half a second.
 
