@@ -39,8 +39,9 @@ removed. If you were watching a best or a friend's dance, it comes back to your 
 with your friend's to hand. A new tab opens at the dance that was chosen last in any tab.
 
 After the browser's Back or Forward, every dance and the draft have the calls that you last left them
-with in that tab. Undo may then take them back one at a time, as it does after a reload. If the browser
-hasn't kept the page in its cache, it shows what a reload would.
+with in that tab. Undo may then take them back one at a time, as it does after a reload. A dance that
+you've finished since that page starts afresh. If the browser hasn't kept the page in its cache, it
+shows what a reload would.
 
 "Copy link" gives a friend your dance to watch or to match, and earns them no rosette. Their tab keeps
 the latest good link for each dance until it's closed. Its count and "Watch your friend's dance" show

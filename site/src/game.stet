@@ -118,6 +118,7 @@ task leave_removed_piece {
 // Back and Forward can bring this page out of the browser's cache, with its vars as they were,
 // after another page of the tab has gone on calling. A dance that's being watched is left to play.
 pub fn catch_up() {
+  if @source == :attempt and saved.holds_attempt(@piece, @history) { return }
   @changes = one_at_a_time(saved.attempt(@piece))
   if @source == :attempt { switch_to(saved.attempt(@piece), :attempt) }
 }

@@ -86,6 +86,19 @@ fn Visit.check(self) {
   if not @is_watching() { expect letters_called(@tab()) == @letters[Int(@place())] }
 }
 
+test "a dance that the other page didn't touch comes back as it was, with its result or its redo" {
+  var visit = Visit { pages: [open_muted(), open_muted()] }
+  has_undone = each(false, true)
+  call_out(visit.tab(), "HHHR")
+  if has_undone { visit.tab().press("z") }
+  visit.turn_page()
+  visit.go_to(:gardens)
+  visit.call("L")
+  visit.turn_page()
+  if has_undone { visit.tab().press("y") }
+  expect visit.tab().is_visible("Danced in 4 calls")
+}
+
 test "a page that comes back or reloads shows what it did, with the tab's calls to undo one by one" {
   set_time_limit(120s)
   var rng = random.new(each(0..8))

@@ -17,9 +17,15 @@ pub fn Attempts.resume(self, piece: Piece) -> List<Call> {
   if dance.replay(piece.figure, history).is_finished() { [] } else { history }
 }
 
+// Whether these are the calls that were last kept, even if they finished the piece.
+pub fn Attempts.holds(self, piece: Piece, history: [Call]) -> Bool {
+  @letters.get(piece.id) == calls.write(history)
+}
+
 pub fn Attempts.keep(edit self, piece: Piece, danced: Dance) {
   require danced.figure == piece.figure
 
+  claim every history: List<Call> { @holds(piece, history) == (history == danced.history) }
   claim if not danced.is_finished() { @resume(piece) == danced.history }
   claim if danced.is_finished() { @resume(piece).is_empty() }
   claim every other: Piece {
