@@ -247,6 +247,17 @@ test "a click that slips off a hat is still a click, and Escape puts down whoeve
   expect commentary(tab) == "Press a dancer, and then the spot to move them to."
 }
 
+test "a dancer who is dragged by the hat to their own spot isn't turned" {
+  set_time_limit(120s)
+  tab = setting_out()
+  tab.click("Turn")
+  point_in_picture(tab, 150, 210 + hat.1)
+  tab.pointer_down()
+  point_in_picture(tab, 150, 210)
+  tab.pointer_up()
+  expect dancers(tab) == "0,3> 2,0v 1,2v"
+}
+
 test "the spot that lights up under the mouse is the one that a press would act on" {
   set_time_limit(120s)
   tab = setting_out()

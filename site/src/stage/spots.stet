@@ -67,10 +67,10 @@ pub view Spots(
     Aim { under, seen: spot_of_thing_at(pointer) else under }
   }
 
-  // Going from a hat to the spot that it's drawn over is a drag, and going to its feet isn't.
+  // Going from a hat to the spot that it's drawn over is a drag too.
   fn has_left(from: Aim, now: Aim) -> Bool {
     has_dancer = from.seen is some(spot) and start.dancer_at(spot) is not none
-    now.under != from.seen and (now.under != from.under or has_dancer and now.seen != from.seen)
+    now.under != from.under or has_dancer and now.seen != from.seen
   }
 
   fn begin(pointer: PointerEvent) {
