@@ -71,7 +71,9 @@ pub fn record(piece: Piece, danced: Dance) { @slot.change(it => it.record(piece,
 
 pub fn attempt(piece: Piece) -> List<Call> { @attempts.value.resume(piece) }
 
-pub fn holds_attempt(piece: Piece, history: [Call]) -> Bool { @attempts.value.holds(piece, history) }
+pub fn holds_attempt(piece: Piece, history: [Call]) -> Bool {
+  @attempts.value.holds(piece, history)
+}
 
 pub fn keep_attempt(piece: Piece, danced: Dance) { @attempts.change(it => it.keep(piece, danced)) }
 

@@ -74,8 +74,11 @@ pub view Spots(
   }
 
   fn begin(pointer: PointerEvent) {
-    @gesture =
-      if pointer.button == 0 { :pressing(aim_of(pointer), pointer.x, pointer.y) } else { :idle }
+    @gesture = if pointer.button == 0 {
+      :pressing(aim_of(pointer), pointer.x, pointer.y)
+    } else {
+      :idle
+    }
   }
 
   // A finger that moves is left to scroll the page.

@@ -82,7 +82,11 @@ fn mark_state(dance: Dance, index: Int) -> ground.MarkState {
 
 view Row(dance: Dance, steps: [Step], row: Int) {
   for obstacle in dance.figure.green.obstacles if obstacle.spot.y == row key obstacle.spot.x {
-    <g class="obstacle" data-stands-on={layout.name(obstacle.spot)} transform={layout.place(obstacle.spot)}>
+    <g
+      class="obstacle"
+      data-stands-on={layout.name(obstacle.spot)}
+      transform={layout.place(obstacle.spot)}
+    >
       <props.Picture prop={obstacle.prop}/>
     </g>
   }
