@@ -117,8 +117,16 @@ class Tab:
         for kind in ["keyDown", "keyUp"]:
             self.ask("Input.dispatchKeyEvent", type=kind, key=key, code=f"Key{key.upper()}")
 
+    def type_title(self, title):
+        self.run("document.querySelector('.keeping input').focus()")
+        self.ask("Input.insertText", text=title)
+
+    def expect_texts(self, selector, texts):
+        self.expect(f"[...document.querySelectorAll({json.dumps(selector)})]"
+                    ".map(it => it.textContent.trim())", texts)
+
     def expect_title(self, title):
-        self.expect("document.querySelector('.heading h2').textContent", title)
+        self.expect_texts(".heading h2", [title])
 
     def expect_ribbon(self, letters):
         calls = [f"Call {i + 1}: {LABELS[letter]}" for i, letter in enumerate(letters)]
@@ -175,11 +183,44 @@ def a_reload_shows_the_dance_that_back_showed(tab):
     tab.expect_ribbon("HL")
 
 
+def a_dance_that_a_later_page_finished_starts_afresh(tab):
+    tab.call_out("HH")
+    tab.visit(FRIENDS_LINK)
+    tab.click("Back to your dance")
+    tab.call_out("HR")
+    tab.expect_texts(".result h3", ["Danced in 4 calls"])
+    tab.back()
+    tab.expect_title("Shepherd’s Hey")
+    tab.expect_texts(".tally strong", ["0 calls"])
+    tab.expect_texts(".undo:disabled", ["Undo"])
+    tab.expect_texts(".friend p", ["Your friend took 4 calls."])
+    tab.click("Dances")
+    tab.expect_texts("[data-piece=shepherds-hey] small", ["Par 4 · best 4"])
+
+
+def a_draft_that_a_later_page_kept_is_gone(tab):
+    tab.click("Dances", "Make a dance", "Call the steps")
+    tab.call_out("HL")
+    tab.visit(FRIENDS_LINK)
+    tab.click("Dances", "Back to your draft")
+    tab.type_title("Mine")
+    tab.click("Keep this dance")
+    tab.expect_title("Mine")
+    tab.back()
+    tab.expect_title("Shepherd’s Hey")
+    tab.expect_texts(".tally strong", ["0 calls"])
+    tab.click("Dances")
+    tab.expect_texts(".own :is(strong, small)", ["Mine", "Par 2"])
+    tab.expect_texts(".own header button", ["Make a dance"])
+
+
 CASES = [
     a_dance_keeps_its_calls,
     undo_takes_back_one_call_of_a_draft,
     a_draft_that_is_newer_than_the_page_has_undo,
     a_reload_shows_the_dance_that_back_showed,
+    a_dance_that_a_later_page_finished_starts_afresh,
+    a_draft_that_a_later_page_kept_is_gone,
 ]
 
 

@@ -215,3 +215,12 @@ test "a reload shows this tab's dance, and a new tab the one that was chosen las
   expect title(tab) == "Shepherd’s Hey" and letters_called(tab) == "HL"
   expect title(open_muted()) == "Trunkles"
 }
+
+test "a new tab opens at a friend's dance only once the player has tried it" {
+  tab = open_muted()
+  choose(tab, "Bean Setting")
+  tab.visit("/?dance=trunkles&calls=HHLHHL")
+  expect title(open_muted()) == "Bean Setting"
+  tab.click("Try it yourself")
+  expect title(open_muted()) == "Trunkles"
+}

@@ -86,3 +86,12 @@ test "whatever slip a copied link's calls have, it's refused and changes nothing
   follow(tab, whole)
   expect tab.is_visible("A friend danced this in {letters.size} calls")
 }
+
+test "an empty check is damage, and a good check doesn't make calls finish another dance" {
+  (query, reason) = each(
+    ("dance=country-gardens&check=&calls=BHLHL", damaged),
+    ("dance=trunkles&check=5.2231054580&calls=BHLHL", "That link doesn’t hold a finished dance."),
+  )
+  tab = open_muted("/?{query}")
+  expect toasts(tab) == reason and title(tab) == "Shepherd’s Hey"
+}

@@ -2,8 +2,8 @@
 import test_tabs { BrowserTab, css, role, wait }
 import ./adding { Pace, SlowDevice }
 import ./reading {
-  call_out, choose, commentary, dancers, follow, link_to, marks, open_muted, preview, ribbon, tally,
-  title, toasts, your_dances,
+  call_out, choose, commentary, dancers, follow, letters_called, link_to, marks, open_muted,
+  preview, ribbon, tally, title, toasts, your_dances,
 }
 import ./rules/answers { rhyz }
 
@@ -185,4 +185,41 @@ test "a saved draft that breaks a limit is dropped" {
   tab.store(:session, key, each("nonsense", text.replace(`"width":5`, `"width":1`)))
   tab.reload()
   expect tally(tab) == "0 calls, par 4"
+}
+
+test "a dance and a draft each keep their own undo and redo" {
+  tab = open_muted()
+  call_out(tab, "HLH")
+  tab.press("z")
+  draft(tab, "RRB")
+  tab.press("z")
+  choose(tab, "Shepherd’s Hey")
+  tab.press("y")
+  expect letters_called(tab) == "HLH"
+  choose(tab, "Back to your draft")
+  tab.press("y")
+  expect letters_called(tab) == "RRB"
+  tab.click("Start again")
+  expect tally(tab) == "0 calls, 9 at most"
+  tab.press("z")
+  expect letters_called(tab) == "RRB"
+  choose(tab, "Shepherd’s Hey")
+  tab.press("z")
+  expect letters_called(tab) == "HL"
+}
+
+test "removing the dance that a draft began from leaves the draft open, with its undo" {
+  tab = open_muted()
+  draft(tab, "HH")
+  keep_as(tab, "Mine")
+  draft(tab, "LH")
+  choose(tab, "Remove Mine")
+  answer(tab, "Remove")
+  tab.click("Close")
+  expect title(tab) == "Call the steps" and letters_called(tab) == "LH"
+  tab.press("z")
+  expect letters_called(tab) == "L"
+  tab.click("Give up")
+  answer(tab, "Give up")
+  expect title(tab) == "Shepherd’s Hey"
 }

@@ -147,9 +147,11 @@ test "a sheep is placed by the spot behind a crown, and Remove takes the crown's
   expect tab.name_of(spot(4, 3)) == "Column 4, row 3: empty"
 }
 
-// Returns what's on each spot of a 3 by 3 green, row by row, as in "Ada, facing south".
-fn contents(tab: BrowserTab) -> List<Text> {
-  List.filled_by(9, at => "{tab.name_of(spot(at % 3 + 1, at / 3 + 1)).cut_text(": ").1 else ""}")
+// Returns what's on each spot of the green, row by row, as in "Ada, facing south".
+fn contents(tab: BrowserTab, width: Size, depth: Size) -> List<Text> {
+  List.filled_by(width * depth, at => {
+    "{tab.name_of(spot(at % width + 1, at / width + 1)).cut_text(": ").1 else ""}"
+  })
 }
 
 fn is_dancer(content: Str) -> Bool { content.contains("facing") }
@@ -201,7 +203,7 @@ test "on a crowded green, each tool acts on just what's seen, and things are put
   tab = setting_out()
   for target in [spot(1, 4), spot(1, 2), "3 wide", "3 deep", "5 dancers"] { tab.click(target) }
   for target in ["Maypole", spot(3, 2), "Barrel", spot(2, 2)] { tab.click(target) }
-  var green = contents(tab)
+  var green = contents(tab, 3, 3)
   for _ in 0..30 {
     tool = ["Turn", "Turn", "Remove", "Move", "Drag", "Maypole", "Barrel", "Sheep"][rng.below(8)]
     first = draw_press(edit rng, green)
@@ -231,7 +233,7 @@ test "on a crowded green, each tool acts on just what's seen, and things are put
       else => if green.get(first.under) == "empty" { green[first.under] = tool.lower_ascii() }
     }
 
-    expect contents(tab) == green
+    expect contents(tab, 3, 3) == green
   }
 }
 
@@ -273,4 +275,24 @@ test "a click with no pointer, as a screen reader makes, presses its spot" {
   tab.click("Turn")
   tab.fire_event(spot(1, 4), "click")
   expect dancers(tab) == "0,3v 2,0v 1,2v"
+}
+
+test "only a dancer can be dragged, and only by the mouse's left button" {
+  set_time_limit(120s)
+  tab = setting_out("Bean Setting")
+  before = contents(tab, 5, 4)
+  drag(tab, [middle(tab, spot(2, 2)), middle(tab, spot(3, 2))], 5.0)
+  expect contents(tab, 5, 4) == before
+  tab.click("Barrel")
+  drag(tab, [middle(tab, spot(1, 4)), middle(tab, spot(2, 4))], 5.0)
+  expect contents(tab, 5, 4) == before
+  tab.click("Turn")
+  tab.right_click(spot(4, 2))
+  expect contents(tab, 5, 4) == before
+  tab.click("Move")
+  tab.finger_down(spot(4, 2), 40.0, 40.0)
+  tab.finger_move(spot(5, 2), 40.0, 40.0)
+  tab.finger_up()
+  expect contents(tab, 5, 4) == before and tab.count(css(".held")) == 0
+  expect commentary(tab) == "Press a dancer, and then the spot to move them to."
 }

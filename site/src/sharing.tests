@@ -91,3 +91,12 @@ test "a broken link says so, and leaves the page playable" {
   call_out(tab, "H")
   expect tally(tab) == "1 call, par 4"
 }
+
+test "a link's parts may come in any order and among others, and calls after the finish are ignored" {
+  (query, count) = each(
+    ("dance=country-gardens&check=5.2231054580&calls=BHLHL&from=chat", 5),
+    ("calls=BHLHL&check=5.2231054580&dance=country-gardens", 5),
+    ("dance=shepherds-hey&calls=HHHRLL", 4),
+  )
+  expect open_muted("/?{query}").is_visible("A friend danced this in {count} calls")
+}
