@@ -1,7 +1,7 @@
 // Passes the buttons' and the keys' orders to the draft if one is open, and otherwise to the game.
 import ./game
 import ./making
-import ./rules/calls { Call }
+import ./rules/call_log { Order }
 
 live is_making = making.open is not none
 
@@ -14,22 +14,6 @@ pub live is_calling = if making.open is some(draft) {
   not game.current.is_finished()
 }
 
-pub fn call(step: Call) {
-  if @is_making { making.call(step) } else { game.call(step) }
-}
-
-pub fn change(index: Int, step: Call) {
-  if @is_making { making.change(index, step) } else { game.change(index, step) }
-}
-
-pub fn take_back() {
-  if @is_making { making.take_back() } else { game.take_back() }
-}
-
-pub fn redo() {
-  if @is_making { making.redo() } else { game.redo() }
-}
-
-pub fn start_again() {
-  if @is_making { making.start_again() } else { game.start_again() }
+pub fn obey(order: Order) {
+  if @is_making { making.obey(order) } else { game.obey(order) }
 }

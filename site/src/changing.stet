@@ -16,7 +16,7 @@ pub fn open(index: Int, present: Call) {
 pub fn pick(step: Call) {
   Offer { index, present } = @offer else return
   if step == present { return }
-  caller.change(index, step)
+  caller.obey(:change(index, step))
 
   // If the focus went back to the call, left and right would move it in place of calling a turn.
   Window.focus("ribbon")

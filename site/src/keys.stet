@@ -7,9 +7,9 @@ import ./looking
 import ./making
 import ./rules/calls { Call }
 
-pub type Order = call(Call) | preview(Call) | hint | undo | redo | start_again
+pub type Shortcut = call(Call) | preview(Call) | hint | undo | redo | start_again
 
-const calling: List<Command<Order>> = [
+const calling: List<Command<Shortcut>> = [
   Command { id: :call(:hop), label: "Hop", keys: "up" },
   Command { id: :call(:back), label: "Hop back", keys: "down" },
   Command { id: :call(:left), label: "Turn left", keys: "left" },
@@ -20,9 +20,9 @@ const calling: List<Command<Order>> = [
   Command { id: :preview(:right), label: "Preview a right turn", keys: "shift+right" },
 ]
 
-const hinting: List<Command<Order>> = [Command { id: :hint, label: "Hint", keys: "h" }]
+const hinting: List<Command<Shortcut>> = [Command { id: :hint, label: "Hint", keys: "h" }]
 
-const correcting: List<Command<Order>> = [
+const correcting: List<Command<Shortcut>> = [
   Command { id: :undo, label: "Undo", keys: "z" },
   Command { id: :redo, label: "Redo", keys: "y" },
   Command { id: :start_again, label: "Start again", keys: "r" },
@@ -31,7 +31,7 @@ const correcting: List<Command<Order>> = [
 pub const all = calling + hinting + correcting
 
 // These do the same as two of the above, for hands that are used to them.
-const habits: List<Command<Order>> = [
+const habits: List<Command<Shortcut>> = [
   Command { id: :undo, label: "Undo", keys: "mod+z" },
   Command { id: :redo, label: "Redo", keys: "mod+shift+z" },
 ]
@@ -53,7 +53,7 @@ var held = List<Call>()
 pub var is_tabbing = false
 
 // Once the dance is over, or while a green is set out, the arrow keys are left to the page.
-live commands: List<Command<Order>> = match making.open?.doing {
+live commands: List<Command<Shortcut>> = match making.open?.doing {
   none => habits + (if game.current.is_finished() { correcting } else { all })
   some(:calling) => habits + calling + correcting
   some(:setting_out) => []
@@ -66,22 +66,22 @@ pub fn press(event: KeyEvent) {
     for step in @held { looking.begin(:arrow_key, step) }
   }
 
-  order = @listener.press(event, @commands) else return
-  match order {
+  shortcut = @listener.press(event, @commands) else return
+  match shortcut {
     // Every call counts, so a key that's held down makes just one, and none if it began as a
     // preview.
     :call(step) => if not event.repeat and not @held.has(step) {
       @held.push(step)
-      caller.call(step)
+      caller.obey(:call(step))
     }
     :preview(step) => {
       if not @held.has(step) { @held.push(step) }
       looking.begin(:arrow_key, step)
     }
     :hint => game.ask_for_hint()
-    :undo => caller.take_back()
-    :redo => caller.redo()
-    :start_again => caller.start_again()
+    :undo => caller.obey(:undo)
+    :redo => caller.obey(:redo)
+    :start_again => caller.obey(:start_again)
   }
 }
 

@@ -4,7 +4,7 @@ import ./adding
 import ./changing
 import ./game
 import ./looking
-import ./rules/calls { Call }
+import ./rules/call_log { CallLog, Order }
 import ./rules/draft { Draft, Task }
 import ./rules/puzzle
 import ./rules/setup { Change }
@@ -17,7 +17,7 @@ live slot = storage.slot<Draft?>(
   none,
   area: :session,
   shows_notice: false,
-  on.outside_change: catch_up(),
+  on.outside_change: reload_log(),
 )
 
 pub live has_draft = @slot.value is not none
@@ -25,18 +25,20 @@ pub live has_draft = @slot.value is not none
 // The draft, while it's on the page in place of the game.
 pub live open: Draft? = if @slot.value?.is_open == true { @slot.value } else { none }
 
-var changes = game.one_at_a_time(@slot.value?.history else [])
+// The draft's calls, with the undo and redo that aren't saved with it. They last until another
+// draft begins, even while this one is set aside.
+var log = CallLog(@slot.value?.history else [])
 
-pub live can_undo = @changes.can_undo()
+pub live can_undo = @log.can_undo()
 
-// This is true when the latest change was a call, which is then animated.
+// This is true when the latest order was a call, which is then animated.
 pub var is_moving = false
 
 // Why the latest change was refused, if it was.
 pub var refusal: Text? = none
 
 pub fn begin() {
-  @changes.clear()
+  @log = CallLog([])
   switch_to(Draft { start: setup.of(game.piece.figure) })
 }
 
@@ -65,41 +67,20 @@ pub fn set_out(change: Change) -> ignorable Bool {
 
 pub fn clear_refusal() { @refusal = none }
 
-pub fn call(step: Call) {
+// Unlike a dance, a draft has no formation to end at, but it can be full.
+pub fn obey(order: Order) {
   current = @open else return
-  if current.is_full() {
+  if order is :call(_) and current.is_full() {
     @refusal = "A dance can have no more than {puzzle.most_calls} calls."
     return
   }
 
-  @changes.record(current.history)
-  called = Draft { ..current, history: current.history + [step] }
-  sound.play_latest_beat(called.dance())
-  save(called)
-  @is_moving = true
-}
-
-pub fn change(index: Int, step: Call) {
-  var current = @open else return
-  changed = current.dance().with_call(index, step)
-  @changes.change(edit current.history, it => it = changed.history)
-  save(current)
-}
-
-pub fn take_back() {
-  var current = @open else return
-  if @changes.undo(edit current.history) { save(current) }
-}
-
-pub fn redo() {
-  var current = @open else return
-  if @changes.redo(edit current.history) { save(current) }
-}
-
-pub fn start_again() {
-  var current = @open else return
-  @changes.change(edit current.history, it => it.clear())
-  save(current)
+  if not @log.obey(order, current.dance()) { return }
+  next = Draft { ..current, history: @log.calls }
+  is_call = order is :call(_)
+  if is_call { sound.play_latest_beat(next.dance()) }
+  save(next)
+  @is_moving = is_call
 }
 
 pub fn set_title(title: Str) { save(Draft { ..(@open else return), title }) }
@@ -114,10 +95,10 @@ pub fn note_kept(kept: puzzle.Puzzle) {
   if @slot.value?.puzzle() == kept and not saved.has_unsaved_pieces { give_up() }
 }
 
-// After Back or Forward, the draft is as another page of the tab left it.
-fn catch_up() {
-  @changes = game.one_at_a_time(@slot.value?.history else [])
-  settle()
+// After Back or Forward, the slot has the draft as another page of the tab left it.
+fn reload_log() {
+  @log = CallLog(@slot.value?.history else [])
+  clear_stage()
 }
 
 // The buttons are replaced, and then nothing is heard to leave them.
@@ -130,10 +111,11 @@ fn switch_to(next: Draft?) {
 
 fn save(next: Draft?) {
   @slot.set(next)
-  settle()
+  clear_stage()
 }
 
-fn settle() {
+// The animation, the refusal and the offer all belong to the draft as it was.
+fn clear_stage() {
   @is_moving = false
   @refusal = none
   changing.close()

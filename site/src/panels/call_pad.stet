@@ -9,10 +9,10 @@ import ./call_icon { CallIcon }
 pub view CallPad() {
   <div class="pad" role="group" aria-label="Calls">
     for call in Call.all { <CallButton call={call}/> }
-    <button class="undo" disabled={not caller.can_undo} on.click={caller.take_back()}>
+    <button class="undo" disabled={not caller.can_undo} on.click={caller.obey(:undo)}>
       <Icon name={icons.delete}/>"Undo"
     </button>
-    <button class="again" disabled={not caller.has_calls} on.click={caller.start_again()}>
+    <button class="again" disabled={not caller.has_calls} on.click={caller.obey(:start_again)}>
       <Icon name={icons.skip_back}/>"Start again"
     </button>
   </div>
@@ -62,7 +62,7 @@ view CallButton(call: Call) {
   <button
     class="call call-{call.name}"
     // A click that comes from the keyboard has a count of 0.
-    on.click={if not @is_hold or event.click_count == 0 { caller.call(call) }}
+    on.click={if not @is_hold or event.click_count == 0 { caller.obey(:call(call)) }}
     on.pointerenter={if not event.touch { looking.begin(:mouse, call) }}
     on.pointerleave={if event.touch { lift(event) } else { looking.end(:mouse, call) }}
     on.pointerdown={press(event)}

@@ -98,7 +98,7 @@ view Card(piece: Piece, on.choose) {
         class="ghost icon small watch"
         aria-label="Watch your best {piece.title}"
         on.click={
-          game.watch(piece, danced.history)
+          game.watch_best(piece, danced)
           on.choose()
         }
       >

@@ -38,9 +38,9 @@ pub view Result(on.browse) {
       } else {
         <button class="primary" on.click={on.browse()}>"Your rosettes"</button>
       }
-      <button on.click={game.start_again()}>"Start again"</button>
+      <button on.click={game.obey(:start_again)}>"Start again"</button>
       <button on.click={sharing.copy_link()}>"Copy link"</button>
-      if game.is_finished_by_change { <button on.click={game.take_back()}>"Undo"</button> }
+      if game.is_finished_by_change { <button on.click={game.obey(:undo)}>"Undo"</button> }
     </fieldset>
     if game.friends_dance is some(sent) {
       <fieldset disabled={not @is_ready}>
@@ -56,7 +56,7 @@ pub view Challenge() {
     <h3>"A friend danced this in {words.calls(game.current.history.size)}"</h3>
     <p>"Watch how they did it, or see if you can match it first."</p>
     <div class="choices">
-      <button class="primary" on.click={game.start_again()}>"Try it yourself"</button>
+      <button class="primary" on.click={game.obey(:start_again)}>"Try it yourself"</button>
       if game.has_attempt {
         <button on.click={game.return_to_attempt()}>"Back to your dance"</button>
       }

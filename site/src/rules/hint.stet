@@ -1,5 +1,4 @@
 // Advice for a player who is lost.
-import extra/undo
 import ./calls { Call }
 import ./dance { Dance }
 import ./search
@@ -49,13 +48,6 @@ pub fn for_dance(danced: Dance, par: Int, earlier: [List<Call>]) -> Hint? {
 
   if made == 0 or earlier.has([]) { panic("the piece can't be finished at par") }
   :start_again
-}
-
-// Undo forgets its oldest steps and doesn't show the rest, so they're tried on a copy.
-pub fn left_by_undos(changes: undo.History<List<Call>>) -> List<List<Call>> {
-  var trial = copy changes, calls = List<Call>(), earlier = List<List<Call>>()
-  while trial.undo(edit calls) { earlier.push(calls) }
-  earlier
 }
 
 pub fn Hint.sentence(self) -> Text {

@@ -1,5 +1,5 @@
-import extra/undo
 import ./answers { called }
+import ./call_log { CallLog, Order }
 import ./dance
 import ./programme
 
@@ -60,29 +60,32 @@ type Limit = Int where 1 <= it <= 8
 // same.
 test "Undo can do all that a hint asks of it" (moves: List<Move>, limit: Limit) {
   piece = programme.pieces[0]
-  var history = List<Call>(), changes = undo.History<List<Call>>.new(limit)
+  var log = CallLog([], most_undos: limit), danced = Dance(piece.figure)
   for move in moves {
-    match move {
-      :call(call) => changes.change(edit history, it => it.push(call))
-      :change(at, call) => if not history.is_empty() {
-        changes.change(edit history, it => it[at % it.size] = call)
-      }
-      :undo => changes.undo(edit history)
-      :redo => changes.redo(edit history)
-      :start_again => changes.change(edit history, it => it.clear())
+    order: Order = match move {
+      :call(call) => :call(call)
+      :change(_, _) if log.calls.is_empty() => continue
+      :change(at, call) => :change(at % log.calls.size, call)
+      :undo => :undo
+      :redo => :redo
+      :start_again => :start_again
     }
 
-    if dance.replay(piece.figure, history).is_finished() { return }
+    _ = log.obey(order, danced)
+    danced = dance.replay(piece.figure, log.calls)
+    if danced.is_finished() { return }
   }
 
-  danced = dance.replay(piece.figure, history)
-  given = for_dance(danced, piece.par, left_by_undos(changes))
+  given = for_dance(danced, piece.par, log.left_by_undos())
   if given is some(:take_back(count) | :retrace(count)) {
-    for _ in 0..count { expect changes.undo(edit history) }
-    if given is some(:take_back(_)) {
-      expect history == danced.history[..danced.history.size - count]
+    for _ in 0..count {
+      expect log.obey(:undo, dance.replay(piece.figure, log.calls))
     }
 
-    expect for_dance(dance.replay(piece.figure, history), piece.par, []) is some(:try_call(_, 4))
+    if given is some(:take_back(_)) {
+      expect log.calls == danced.history[..danced.history.size - count]
+    }
+
+    expect for_dance(dance.replay(piece.figure, log.calls), piece.par, []) is some(:try_call(_, 4))
   }
 }
