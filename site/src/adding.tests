@@ -1,23 +1,14 @@
 // Dances that come in links join the player's own, and change nothing else.
 import test_tabs { BrowserTab, css, role, wait }
-import ./reading {
-  call_out, choose, commentary, dancers, follow, link_to, marks, open_muted, ribbon, tally, title,
-  toasts, your_dances,
+import ./helpers/acting { SlowDevice, call_out, choose, copied_link, follow, link_to, open_muted }
+import ./helpers/reading {
+  all_saved, commentary, dancers, marks, ribbon, tally, title, toasts, your_dances,
 }
-import ./rules/answers { made, rhyz }
+import ./rules/answers { hey, made, rhyz }
 import ./rules/green { Obstacle, Spot }
-import ./rules/programme
-import ./sharing { path_on_site }
+import ./rules/puzzle { Puzzle }
 
 with test_tabs
-
-const hey = programme.pieces[0].figure
-
-fn copied(tab: BrowserTab, button: Str) -> Text {
-  wait(1s)
-  tab.click(button)
-  path_on_site(tab.copied() else "")
-}
 
 fn check_rhyz(tab: BrowserTab) {
   expect title(tab) == "Rhyz & <Co> #1 é"
@@ -30,7 +21,7 @@ test "a puzzle link gives a friend the dance, and a result link the finish too" 
   maker = open_muted()
   follow(maker, link_to(rhyz))
   call_out(maker, "HLHRHL")
-  (puzzle_link, result_link) = (copied(maker, "Copy puzzle link"), copied(maker, "Copy link"))
+  (puzzle_link, result_link) = (copied_link(maker, "Copy puzzle link"), copied_link(maker))
   expect puzzle_link == link_to(rhyz)
     and result_link == "{puzzle_link}&check=6.3113803344&calls=HLHRHL"
 
@@ -123,11 +114,6 @@ fn bad_links() -> List<(Text, Text)> {
   ]
 }
 
-pub fn all_saved(tab: BrowserTab) -> List<Text?> {
-  tab.stored_keys(:local).map(key => tab.stored(:local, key))
-    + tab.stored_keys(:session).map(key => tab.stored(:session, key))
-}
-
 test "a bad link is refused with a sentence, and changes nothing" {
   set_time_limit(120s)
   tab = open_muted()
@@ -164,12 +150,6 @@ test "one call is told in the singular" {
   call_out(tab, "H")
   expect tab.is_visible("Danced in 1 call")
   expect tab.is_visible("Your 1 call is as many as your friend’s 1.")
-}
-
-pub data SlowDevice {}
-
-pub SlowDevice is Pace {
-  fn delay(self) -> Duration { 3s }
 }
 
 test "a slow par says that it's working, and can be cancelled" with Pace = SlowDevice {} {

@@ -1,7 +1,7 @@
 import test_tabs { BrowserTab, becomes_true, css, role, wait }
-import ./reading {
-  call_out, commentary, dancers, marks, name_tags, ribbon, roster, tally, thought, thoughts,
-  open_muted,
+import ./helpers/acting { call_out, open_muted }
+import ./helpers/reading {
+  commentary, dancers, marks, name_tags, ribbon, roster, tally, thought, thoughts,
 }
 
 with test_tabs

@@ -1,7 +1,8 @@
 // A dance that's half called is the player's work, and only they may take its calls away.
 import random
 import test_tabs { BrowserTab, css, wait }
-import ./reading { call_out, choose, dancers, letters_called, open_muted, tally, title }
+import ./helpers/acting { call_out, choose, open_muted }
+import ./helpers/reading { dancers, letters_called, tally, title }
 import ./rules/answers { called, shortest }
 import ./rules/calls { Call }
 import ./rules/model { model_of }
@@ -143,14 +144,7 @@ test "wherever the player goes, each piece keeps its calls, and they can be undo
     make_in(tab, move)
     player.make(move)
     expect tab.is_visible("Dance {Int(player.watched else player.at) + 1} of 12")
-    if player.watched is none {
-      made = called(player.letters[Int(player.at)])
-      expect tab.count(css(".ribbon .called")) == made.size
-      for i, call in made {
-        expect tab.name_of(css("li[data-lag='{made.size - i}'] .called"))
-          == "Call {i + 1}: {call.label}"
-      }
-    }
+    if player.watched is none { expect letters_called(tab) == player.letters[Int(player.at)] }
   }
 }
 

@@ -1,21 +1,13 @@
 // Changing an earlier call on the ribbon. The ticket counts spots from 1, and these tests from 0.
 import test_tabs { BrowserTab, css, role, wait }
-import ./looking { open_on_phone }
-import ./making { keep_as }
-import ./reading {
-  call_out, change, choose, commentary, dancers, line, marks, name_tags, numbered, offered,
-  open_muted, preview, ribbon, tally,
+import ./helpers/acting {
+  begin_draft, call_out, change, choose, keep_as, numbered, offered, open_muted, open_on_phone,
+}
+import ./helpers/reading {
+  commentary, dancers, letters_called, line, marks, name_tags, preview, tally,
 }
 
 with test_tabs
-
-// Returns the ribbon's calls from left to right, as in "HRBLL".
-fn letters(tab: BrowserTab) -> Text {
-  ribbon(tab)
-    .filter(column => not ["wait", "next", "end"].any(word => column.starts_with(word)))
-    .map(column => column[..1].upper_ascii())
-    .join("")
-}
 
 fn offer_title(tab: BrowserTab) -> Text { tab.texts(css(".offer p")).join("") }
 
@@ -36,7 +28,9 @@ test "a changed call is danced afresh from the start, and survives a reload" {
   expect tab.texts(css(".tile[aria-expanded=true]")) == ["2"]
   tab.click(offered("Hop"))
   for _ in 0..2 {
-    expect letters(tab) == "HHBLL" and tally(tab) == "5 calls, par 4" and offer_title(tab) == ""
+    expect letters_called(tab) == "HHBLL"
+      and tally(tab) == "5 calls, par 4"
+      and offer_title(tab) == ""
     expect dancers(tab) == "1,3< 2,1> 1,2>" and name_tags(tab) == ["A", "B −1", "C"]
     tab.reload()
   }
@@ -59,12 +53,12 @@ test "a change that reaches the formation is a finish, and drops the later calls
   expect dancers(tab) == "0,3> 2,0v 1,2v"
   tab.press("z")
   wait(5s)
-  expect letters(tab) == "HLHRLL" and tally(tab) == "6 calls, par 4"
+  expect letters_called(tab) == "HLHRLL" and tally(tab) == "6 calls, par 4"
   tab.press("y")
-  expect letters(tab) == "HHHR" and tab.is_visible("Danced in 4 calls")
+  expect letters_called(tab) == "HHHR" and tab.is_visible("Danced in 4 calls")
   tab.press("z")
   tab.reload()
-  expect letters(tab) == "HLHRLL"
+  expect letters_called(tab) == "HLHRLL"
   tab.click("Dances")
   expect tab.is_visible("Par 4 · best 4")
 }
@@ -72,41 +66,36 @@ test "a change that reaches the formation is a finish, and drops the later calls
 test "only a change to another call clears what could be redone" {
   set_time_limit(120s)
   tab = open_muted()
-  if each(true, false) { draft(tab) }
+  if each(true, false) { begin_draft(tab) }
   call_out(tab, "HLH")
   tab.click("Undo")
   change(tab, 2, "Turn left")
   expect offer_title(tab) == ""
   tab.click(numbered(1))
   tab.press("escape")
-  expect letters(tab) == "HL" and offer_title(tab) == ""
+  expect letters_called(tab) == "HL" and offer_title(tab) == ""
   tab.press("y")
-  expect letters(tab) == "HLH"
+  expect letters_called(tab) == "HLH"
   tab.click("Undo")
   change(tab, 1, "Hop back")
   tab.press("y")
-  expect letters(tab) == "BL"
+  expect letters_called(tab) == "BL"
   tab.click("Undo")
-  expect letters(tab) == "HL"
+  expect letters_called(tab) == "HL"
   tab.press("y")
-  expect letters(tab) == "BL"
-}
-
-fn draft(tab: BrowserTab) {
-  choose(tab, "Make a dance")
-  tab.click("Call the steps")
+  expect letters_called(tab) == "BL"
 }
 
 test "a full draft can be changed, and keeps all nine of its calls" {
   set_time_limit(120s)
   tab = open_muted()
   choose(tab, "Bonny Green Garters")
-  draft(tab)
-  call_out(tab, "HRHLHHLBR")
+  begin_draft(tab, "HRHLHHLBR")
   change(tab, 2, "Turn left")
   if each(true, false) { tab.reload() }
   call_out(tab, "H")
-  expect letters(tab) == "HLHLHHLBR" and commentary(tab) == "A dance can have no more than 9 calls."
+  expect letters_called(tab) == "HLHLHHLBR"
+    and commentary(tab) == "A dance can have no more than 9 calls."
   keep_as(tab, "Mended")
   expect tally(tab) == "0 calls, par 9" and marks(tab) == "0,1< 1,0v 2,0^ 5,3> 4,0< 2,3>"
 }
@@ -114,24 +103,23 @@ test "a full draft can be changed, and keeps all nine of its calls" {
 test "a draft goes on past its dance's formation, and leaves that dance's calls alone" {
   tab = open_muted()
   call_out(tab, "RR")
-  draft(tab)
-  call_out(tab, "HLHRLL")
+  begin_draft(tab, "HLHRLL")
   change(tab, 2, "Hop")
-  expect letters(tab) == "HHHRLL"
+  expect letters_called(tab) == "HHHRLL"
   choose(tab, "Shepherd’s Hey")
-  expect letters(tab) == "RR"
+  expect letters_called(tab) == "RR"
 }
 
 test "while the offer is open, no key calls, previews, undoes or redoes" {
   set_time_limit(120s)
   tab = open_muted()
-  if each(true, false) { draft(tab) }
+  if each(true, false) { begin_draft(tab) }
   call_out(tab, "HLH")
   tab.press("z")
   tab.click(numbered(1))
   for key in "up down left right y ctrl+shift+z z ctrl+z r h".words() {
     tab.press(key)
-    expect letters(tab) == "HL" and offer_title(tab) == "Change call 1"
+    expect letters_called(tab) == "HL" and offer_title(tab) == "Change call 1"
   }
 
   for key in ["shift", "left"] { tab.key_down(key) }
@@ -139,7 +127,7 @@ test "while the offer is open, no key calls, previews, undoes or redoes" {
   for key in ["left", "shift"] { tab.key_up(key) }
   tab.press(each("escape", "tab"))
   tab.press("y")
-  expect letters(tab) == "HLH" and offer_title(tab) == ""
+  expect letters_called(tab) == "HLH" and offer_title(tab) == ""
 }
 
 test "pressing elsewhere closes the offer, and does nothing else" {
@@ -152,7 +140,7 @@ test "pressing elsewhere closes the offer, and does nothing else" {
     tab.point_at(css("html"), box.x + 20.0, box.y + 20.0)
     tab.pointer_down()
     tab.pointer_up()
-    expect letters(tab) == "HL" and offer_title(tab) == ""
+    expect letters_called(tab) == "HL" and offer_title(tab) == ""
   }
 }
 
@@ -161,7 +149,7 @@ test "after an offer that the mouse opened, the arrow keys still call" {
   call_out(tab, "HL")
   change(tab, 1, each("Hop", "Hop back"))
   for key in ["left", "right"] { tab.press(key) }
-  expect letters(tab)[1..] == "LLR"
+  expect letters_called(tab)[1..] == "LLR"
 }
 
 test "a hint outlasts an offer, but not a change" {
@@ -202,13 +190,12 @@ test "a dance that's finished or being watched can't be changed" {
   tab = open_muted(if is_own { "/" } else { "/?dance=shepherds-hey&calls=HHHR" })
   if is_own { call_out(tab, "HHHR") }
   tab.type("Beat", "3")
-  expect letters(tab) == "HHH" and [1, 2, 3].all(number => tab.is_disabled(numbered(number)))
+  expect letters_called(tab) == "HHH" and [1, 2, 3].all(number => tab.is_disabled(numbered(number)))
 }
 
 test "the offer closes if another tab removes its dance" {
   tab = open_muted()
-  draft(tab)
-  call_out(tab, "HL")
+  begin_draft(tab, "HL")
   keep_as(tab, "Mine")
   call_out(tab, "RR")
   tab.click(numbered(2))
@@ -219,7 +206,7 @@ test "the offer closes if another tab removes its dance" {
   wait(100ms)
   expect tally(tab) == "0 calls, par 4" and offer_title(tab) == ""
   tab.press("up")
-  expect letters(tab) == "H"
+  expect letters_called(tab) == "H"
 }
 
 fn press_all(tab: BrowserTab, keys: Str) {
@@ -233,7 +220,7 @@ test "the keyboard alone changes a call and goes on calling, and the change is o
   tab.press("tab")
   expect tab.is_focused("Call 5: Turn left")
   press_all(tab, "left left left left left right")
-  expect tab.is_focused("Call 2: Turn right") and letters(tab) == "HRBLL"
+  expect tab.is_focused("Call 2: Turn right") and letters_called(tab) == "HRBLL"
   button = each("enter", "space")
   press_all(tab, "{button} escape")
   expect tab.is_focused("Call 2: Turn right") and offer_title(tab) == ""
@@ -242,15 +229,15 @@ test "the keyboard alone changes a call and goes on calling, and the change is o
   tab.press("down")
   expect tab.is_focused(offered("Hop"))
   press_all(tab, "{button} right")
-  expect letters(tab) == "HHBLLR"
+  expect letters_called(tab) == "HHBLLR"
   tab.press("z")
-  expect letters(tab) == "HHBLL"
+  expect letters_called(tab) == "HHBLL"
   tab.press("z")
-  expect letters(tab) == "HRBLL" and name_tags(tab) == ["A −3", "B −1", "C −5"]
+  expect letters_called(tab) == "HRBLL" and name_tags(tab) == ["A −3", "B −1", "C −5"]
   tab.press("y")
-  expect letters(tab) == "HHBLL"
+  expect letters_called(tab) == "HHBLL"
   tab.press("y")
-  expect letters(tab) == "HHBLLR"
+  expect letters_called(tab) == "HHBLLR"
 }
 
 test "Tab leaves the ribbon from any call, for the buttons" {
@@ -318,7 +305,7 @@ test "a finger swipes back to a call, which opens nothing, and then taps to chan
   }
 
   tab.tap(offered("Hop"))
-  expect letters(tab) == "HHB" + "L".repeat(9) and tally(tab) == "12 calls, par 4"
+  expect letters_called(tab) == "HHB" + "L".repeat(9) and tally(tab) == "12 calls, par 4"
   expect dancers(tab) == "1,3^ 2,1v 1,2v" and name_tags(tab) == ["A", "B −1", "C"]
 }
 
@@ -344,12 +331,12 @@ test "a tap on a call's button closes the offer, and makes no call" {
   button = tab.bounding_box(css(".call-hop"))
   tab.tap(numbered(1))
   tap_at(tab, button.x + 20.0, button.y + 20.0)
-  expect letters(tab) == "H" and offer_title(tab) == ""
+  expect letters_called(tab) == "H" and offer_title(tab) == ""
 
   // A second tap in the same instant would be ignored, as a double press.
   wait(1s)
   tap_at(tab, button.x + 20.0, button.y + 20.0)
-  expect letters(tab) == "HH"
+  expect letters_called(tab) == "HH"
 }
 
 test "a finger can undo a change that finished the dance" {
@@ -359,7 +346,7 @@ test "a finger can undo a change that finished the dance" {
   tab.tap(offered("Hop"))
   wait(1s)
   tab.tap("Undo")
-  expect letters(tab) == "HLHRLL"
+  expect letters_called(tab) == "HLHRLL"
 
   // Any other finish has the buttons that it always had.
   change(tab, 1, "Hop back")
@@ -383,5 +370,5 @@ test "a click on a finished dance's call doesn't take the arrow keys from the ca
   tab.pointer_down()
   tab.pointer_up()
   press_all(tab, "z left")
-  expect letters(tab) == "HHHL" and offer_title(tab) == ""
+  expect letters_called(tab) == "HHHL" and offer_title(tab) == ""
 }

@@ -1,25 +1,17 @@
 // A result link gives a friend exactly the calls that were made, or none.
-import test_tabs { BrowserTab, wait }
-import ./adding { all_saved }
-import ./making { keep_as }
-import ./reading { call_out, choose, follow, open_muted, title, toasts, your_dances }
-import ./sharing { path_on_site }
+import test_tabs
+import ./helpers/acting { call_out, choose, copied_link, follow, keep_as, open_muted }
+import ./helpers/reading { all_saved, title, toasts, your_dances }
 
 with test_tabs
 
 const damaged = "That link is damaged. Ask for it to be sent again."
 
-fn finish_and_copy(tab: BrowserTab, letters: Str) -> Text {
-  call_out(tab, letters)
-  wait(1s)
-  tab.click("Copy link")
-  path_on_site(tab.copied() else "")
-}
-
 fn link_from_gardens(letters: Str) -> Text {
   tab = open_muted(browser: "caller")
   choose(tab, "Country Gardens")
-  finish_and_copy(tab, letters)
+  call_out(tab, letters)
+  copied_link(tab)
 }
 
 fn link_from_own_dance(letters: Str) -> Text {
@@ -28,7 +20,8 @@ fn link_from_own_dance(letters: Str) -> Text {
   tab.click("Call the steps")
   call_out(tab, letters)
   keep_as(tab, "Mine")
-  finish_and_copy(tab, letters)
+  call_out(tab, letters)
+  copied_link(tab)
 }
 
 test "a link that has lost a call is refused, and an older link with those calls opens" {

@@ -1,7 +1,8 @@
 // A friend's dance stays to hand, and watching it changes nothing of the player's own.
 import random
 import test_tabs { BrowserTab, css, role, wait }
-import ./reading { call_out, choose, dancers, open_muted, ribbon, tally }
+import ./helpers/acting { call_out, choose, open_muted }
+import ./helpers/reading { dancers, ribbon, tally }
 
 with test_tabs
 

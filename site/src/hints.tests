@@ -1,7 +1,8 @@
 // Whatever a hint says to do, the player can do it.
 import random
 import test_tabs { BrowserTab }
-import ./reading { call_out, change, commentary, open_muted, tally }
+import ./helpers/acting { call_out, change, open_muted }
+import ./helpers/reading { commentary, tally }
 
 with test_tabs
 

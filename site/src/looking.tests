@@ -1,6 +1,7 @@
 import random
-import test_tabs { BrowserTab, css, open_blank_tab, wait }
-import ./reading { call_out, open_muted, preview, roster, tally }
+import test_tabs { BrowserTab, css, wait }
+import ./helpers/acting { call_out, open_muted, open_on_phone }
+import ./helpers/reading { all_saved, preview, roster, tally }
 import ./rules/calls { Call }
 
 with test_tabs
@@ -132,15 +133,6 @@ test "no key's preview shows in a performance, or outlasts it" {
   expect preview(tab) == ""
 }
 
-pub fn open_on_phone() -> BrowserTab {
-  tab = open_blank_tab(browser: "phone")
-  tab.add_touch_screen()
-  tab.resize(390, 700)
-  tab.store(:local, "dancers-a-beat-behind.sound", "false")
-  tab.visit("/")
-  tab
-}
-
 test "a finger that's held previews the call and doesn't make it, and a tap makes it" {
   tab = open_on_phone()
   for label in ["Turn left", "Hop", "Turn right"] { tab.tap(label) }
@@ -244,13 +236,8 @@ fn midway() -> BrowserTab {
   tab
 }
 
-fn saves(tab: BrowserTab) -> List<Text?> {
-  tab.stored_keys(:local).map(key => tab.stored(:local, key))
-    + tab.stored_keys(:session).map(key => tab.stored(:session, key))
-}
-
 fn check_untouched(tab: BrowserTab, saved_before: [Text?]) {
-  expect saves(tab) == saved_before and tally(tab) == "3 calls, par 4"
+  expect all_saved(tab) == saved_before and tally(tab) == "3 calls, par 4"
   tab.press("y")
   for count in reverse 1..=4 {
     expect tally(tab) == "{count.with_noun("call", "calls")}, par 4"
@@ -262,7 +249,7 @@ fn check_untouched(tab: BrowserTab, saved_before: [Text?]) {
 
 test "a finger previews each call, and changes no call, undo step or save" {
   tab = midway()
-  before = saves(tab)
+  before = all_saved(tab)
   for i, call in Call.all {
     tab.finger_down(call.label, 20.0, 20.0)
     wait(1s)
@@ -327,7 +314,7 @@ test "however the mouse and keys are mixed, the latest preview shows and nothing
   set_time_limit(120s)
   var rng = random.new(each(0..6)), hands = Hands {}
   tab = midway()
-  before = saves(tab)
+  before = all_saved(tab)
   tab_to_hop(tab)
   for turn in 1..=50 {
     hands.move(tab, rng.below(6), rng.below(4), turn)

@@ -1,34 +1,22 @@
 // Calling and keeping a dance of one's own.
 import test_tabs { BrowserTab, css, role, wait }
-import ./adding { Pace, SlowDevice }
-import ./reading {
-  call_out, choose, commentary, dancers, follow, letters_called, link_to, marks, open_muted,
-  preview, ribbon, tally, title, toasts, your_dances,
+import ./adding { Pace }
+import ./helpers/acting {
+  SlowDevice, answer, begin_draft, call_out, choose, follow, keep_as, link_to, open_muted,
+}
+import ./helpers/reading {
+  commentary, dancers, letters_called, marks, preview, ribbon, tally, title, toasts, your_dances,
 }
 import ./rules/answers { rhyz }
 
 with test_tabs
 
-fn draft(tab: BrowserTab, letters: Str) {
-  choose(tab, "Make a dance")
-  tab.click("Call the steps")
-  call_out(tab, letters)
-}
-
-pub fn keep_as(tab: BrowserTab, name: Str) {
-  tab.type("Title", name)
-  tab.click("Keep this dance")
-  wait(100ms)
-}
-
 fn objection(tab: BrowserTab) -> Text { tab.texts(css(".keeping [role=alert]")).join("") }
-
-fn answer(tab: BrowserTab, label: Str) { tab.click(css(".confirm button", text: label)) }
 
 test "making one of the twelve again opens it, with its calls" {
   tab = open_muted()
   call_out(tab, "HH")
-  draft(tab, "B")
+  begin_draft(tab, "B")
   keep_as(tab, "Mine")
   expect objection(tab)
     == "Everyone stands and faces just as they started, so there’s nothing to dance."
@@ -44,13 +32,13 @@ test "making one of the twelve again opens it, with its calls" {
 test "two dances share a title, and each has its own par and best" {
   set_time_limit(120s)
   tab = open_muted()
-  draft(tab, "H")
+  begin_draft(tab, "H")
   keep_as(tab, "Twins")
   expect title(tab) == "Twins" and tally(tab) == "0 calls, par 1"
   call_out(tab, "H")
   expect tab.is_visible("Danced in 1 call")
 
-  draft(tab, "LLLLLLLL")
+  begin_draft(tab, "LLLLLLLL")
   keep_as(tab, "Twins")
   expect tally(tab) == "0 calls, par 4" and marks(tab) == "0,3> 2,0< 1,2>"
   expect your_dances(tab) == ["Twins: Par 1 · best 1", "Twins: Par 4"]
@@ -62,7 +50,7 @@ test "two dances share a title, and each has its own par and best" {
   answer(tab, "Remove")
   expect tab.count(css(".own [aria-label='Gold rosette']")) == 1
   tab.click("Close")
-  draft(tab, "H")
+  begin_draft(tab, "H")
   keep_as(tab, "Twins")
   expect your_dances(tab) == ["Twins: Par 4 · best 4", "Twins: Par 1"]
 }
@@ -71,7 +59,7 @@ test "a draft takes nine calls and survives a reload, and its par may be less" {
   set_time_limit(120s)
   tab = open_muted()
   choose(tab, "Bonny Green Garters")
-  draft(tab, "HRHLHHLB")
+  begin_draft(tab, "HRHLHHLB")
   tab.hover("Hop")
   expect preview(tab) != ""
   call_out(tab, "RH")
@@ -85,7 +73,7 @@ test "a draft takes nine calls and survives a reload, and its par may be less" {
   keep_as(tab, "Nine")
   expect tally(tab) == "0 calls, par 9" and marks(tab) == "3,3> 3,2> 1,0v 4,0< 2,1< 1,2v"
 
-  draft(tab, "HLHRHLHRH")
+  begin_draft(tab, "HLHRHLHRH")
   keep_as(tab, "Eight")
   expect tally(tab) == "0 calls, par 8"
   call_out(tab, "HLHRHHBH")
@@ -95,7 +83,7 @@ test "a draft takes nine calls and survives a reload, and its par may be less" {
 test "a draft has the usual keys and previews, and no marks or hints" {
   tab = open_muted()
   call_out(tab, "HHHR")
-  draft(tab, "")
+  begin_draft(tab)
   for key in ["up", "left", "down", "z", "z", "y", "r", "z", "h"] { tab.press(key) }
   wait(10s)
   expect ribbon(tab) == ["hop", "left B", "next AC"] and dancers(tab) == "1,3^ 2,1v 1,2v"
@@ -107,7 +95,7 @@ test "a draft has the usual keys and previews, and no marks or hints" {
 
 test "typing a title sets off no shortcut, and it's kept trimmed or refused" {
   tab = open_muted()
-  draft(tab, "HH")
+  begin_draft(tab, "HH")
   tab.hover("Title")
   for key in ["r", "h", "y", "z", "left", "up", "shift+left", "ctrl+z", "ctrl+shift+z"] {
     tab.press_in("Title", key)
@@ -127,7 +115,7 @@ test "giving up asks first, and costs the half-called dance no call and no redo"
   tab = open_muted()
   call_out(tab, "HHL")
   tab.press("z")
-  draft(tab, "RR")
+  begin_draft(tab, "RR")
   tab.press("z")
   tab.click("Give up")
   answer(tab, "Cancel")
@@ -142,7 +130,7 @@ test "giving up asks first, and costs the half-called dance no call and no redo"
 
 test "a draft waits while the player is at another dance, and isn't replaced unasked" {
   tab = open_muted()
-  draft(tab, "HL")
+  begin_draft(tab, "HL")
   if each(true, false) { choose(tab, "Trunkles") } else { follow(tab, link_to(rhyz)) }
   call_out(tab, "R")
   tab.reload()
@@ -158,7 +146,7 @@ test "a draft waits while the player is at another dance, and isn't replaced una
 
 test "cancelling a slow par leaves the draft, and adds nothing" with Pace = SlowDevice {} {
   tab = open_muted()
-  draft(tab, "HL")
+  begin_draft(tab, "HL")
   keep_as(tab, "Mine")
   wait(1s)
   tab.click("Cancel")
@@ -168,7 +156,7 @@ test "cancelling a slow par leaves the draft, and adds nothing" with Pace = Slow
 
 test "a draft stays if the browser has no room for its dance" {
   tab = open_muted()
-  draft(tab, "HL")
+  begin_draft(tab, "HL")
   tab.type("Title", "Mine")
   tab.set_storage_full(true)
   keep_as(tab, "Mine")
@@ -179,7 +167,7 @@ test "a draft stays if the browser has no room for its dance" {
 
 test "a saved draft that breaks a limit is dropped" {
   tab = open_muted()
-  draft(tab, "H")
+  begin_draft(tab, "H")
   key = "dancers-a-beat-behind.draft"
   text = tab.stored(:session, key) else ""
   tab.store(:session, key, each("nonsense", text.replace(`"width":5`, `"width":1`)))
@@ -191,7 +179,7 @@ test "a dance and a draft each keep their own undo and redo" {
   tab = open_muted()
   call_out(tab, "HLH")
   tab.press("z")
-  draft(tab, "RRB")
+  begin_draft(tab, "RRB")
   tab.press("z")
   choose(tab, "Shepherd’s Hey")
   tab.press("y")
@@ -210,9 +198,9 @@ test "a dance and a draft each keep their own undo and redo" {
 
 test "removing the dance that a draft began from leaves the draft open, with its undo" {
   tab = open_muted()
-  draft(tab, "HH")
+  begin_draft(tab, "HH")
   keep_as(tab, "Mine")
-  draft(tab, "LH")
+  begin_draft(tab, "LH")
   choose(tab, "Remove Mine")
   answer(tab, "Remove")
   tab.click("Close")

@@ -1,10 +1,8 @@
 // Plays the page, and compares all that it shows with the plain model.
 import random
 import test_tabs { BrowserTab, css }
-import ./reading {
-  arrow, call_out, change, dancers, line, marks, name_tags, names, open_muted, ribbon, roster,
-  thoughts,
-}
+import ./helpers/acting { call_out, change, open_muted }
+import ./helpers/reading { arrow, dancers, line, marks, name_tags, names, ribbon, roster, thoughts }
 import ./rules/answers { shortest }
 import ./rules/cast
 import ./rules/model { Model, Place, Walker, model_of, place_of }

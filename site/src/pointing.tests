@@ -1,8 +1,8 @@
 // What the mouse and a finger act on in the picture, while a green is set out.
 import random
 import test_tabs { BrowserTab, css }
-import ./reading { commentary, dancers }
-import ./setting_out { setting_out, spot }
+import ./helpers/acting { setting_out, spot }
+import ./helpers/reading { commentary, dancers }
 
 with test_tabs
 

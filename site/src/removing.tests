@@ -1,12 +1,10 @@
 // Removing a dance forgets all about it, and nothing about any other.
 import test_tabs { BrowserTab, css, wait }
-import ./reading { call_out, choose, follow, link_to, open_muted, tally, title, your_dances }
-import ./rules/answers { made }
-import ./rules/programme
+import ./helpers/acting { call_out, choose, follow, link_to, open_muted }
+import ./helpers/reading { tally, title, your_dances }
+import ./rules/answers { hey, made }
 
 with test_tabs
-
-const hey = programme.pieces[0].figure
 
 // Leaves the dance open with a best, a friend's dance and a half-called one.
 fn settle_in(tab: BrowserTab, name: Str, letters: Str) {

@@ -3,7 +3,8 @@
 // and they hand the storage over. test/back.py tries the real thing.
 import random
 import test_tabs { BrowserTab }
-import ./reading { call_out, choose, follow, letters_called, open_muted, title }
+import ./helpers/acting { call_out, choose, follow, open_muted }
+import ./helpers/reading { letters_called, title }
 
 with test_tabs
 

@@ -1,5 +1,6 @@
 import test_tabs { BrowserTab, css, wait }
-import ./reading { call_out, dancers, marks, tally, open_muted }
+import ./helpers/acting { call_out, open_muted }
+import ./helpers/reading { dancers, marks, tally }
 import ./rules/answers { shortest }
 
 with test_tabs

@@ -1,22 +1,10 @@
 // Setting out a green, by the mouse, a finger and the keyboard.
-import test_tabs { BrowserTab, css, open_blank_tab, role, wait }
-import ./making { keep_as }
-import ./reading {
-  call_out, choose, commentary, dancers, link_to, marks, name_tags, open_muted, tally, title,
-}
+import test_tabs { css, open_blank_tab, role, wait }
+import ./helpers/acting { call_out, keep_as, link_to, setting_out, spot }
+import ./helpers/reading { commentary, dancers, marks, name_tags, tally, title }
 import ./rules/answers { rhyz }
 
 with test_tabs
-
-// Spots are counted from 1 here, as a player counts them.
-pub fn spot(column: Int, row: Int) -> Text { css("[aria-label^='Column {column}, row {row}:']") }
-
-pub fn setting_out(dance: Str = "Shepherd’s Hey") -> BrowserTab {
-  tab = open_muted()
-  choose(tab, dance)
-  choose(tab, "Make a dance")
-  tab
-}
 
 // These steps turn the start of Shepherd's Hey into that of `rhyz`.
 fn steps_to_rhyz() -> List<Text> {

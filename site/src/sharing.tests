@@ -1,30 +1,19 @@
 import test_tabs { css, open_tab, wait }
-import ./reading { call_out, dancers, line, marks, open_muted, tally }
+import ./helpers/acting { call_out, copied_link, open_muted }
+import ./helpers/reading { dancers, line, marks, tally }
 
 with test_tabs
 
 test "a finished dance can be copied as a link" {
   tab = open_muted()
   call_out(tab, "LRHHHR")
-  wait(1s)
-  tab.click("Copy link")
-  expect (tab.copied() else "").ends_with("/?dance=shepherds-hey&check=6.375893600&calls=LRHHHR")
-}
-
-// Returns where a pasted link leads on its site. A friend's browser can't follow one that has none.
-pub fn path_on_site(link: Str) -> Text {
-  (scheme, rest) = link.cut_text("://")
-  (host, path) = (rest else "").cut('/')
-  expect scheme is "http" | "https" and not host.is_empty()
-  "/{path else ""}"
+  expect copied_link(tab) == "/?dance=shepherds-hey&check=6.375893600&calls=LRHHHR"
 }
 
 test "a copied link names the site, and has nothing left over from the player's own address" {
   tab = open_muted(each("/", "/?from=newsletter", "/#top"))
   call_out(tab, "HHHR")
-  wait(1s)
-  tab.click("Copy link")
-  expect path_on_site(tab.copied() else "") == "/?dance=shepherds-hey&check=4.3165161059&calls=HHHR"
+  expect copied_link(tab) == "/?dance=shepherds-hey&check=4.3165161059&calls=HHHR"
 }
 
 test "a copied link gives a friend the same piece, and every step of it" {
@@ -34,9 +23,7 @@ test "a copied link gives a friend the same piece, and every step of it" {
   tab.click("Dances")
   tab.click(title)
   call_out(tab, letters)
-  wait(1s)
-  tab.click("Copy link")
-  friend = open_tab(path_on_site(tab.copied() else ""), browser: "friend")
+  friend = open_tab(copied_link(tab), browser: "friend")
   expect friend.is_visible(title)
     and friend.is_visible("A friend danced this in {letters.size} calls")
   friend.type("Beat", "{letters.size}")

@@ -1,5 +1,6 @@
 import test_tabs { BrowserTab, becomes_true, css, role, wait }
-import ./reading { call_out, dancers, line, name_tags, ribbon, tally, open_muted }
+import ./helpers/acting { call_out, open_muted }
+import ./helpers/reading { dancers, line, name_tags, ribbon, tally }
 
 with test_tabs
 

@@ -1,5 +1,5 @@
 import test_tabs { open_tab, wait }
-import ./reading { call_out }
+import ./helpers/acting { call_out }
 
 test "the sound can be turned off, and stays off" with test_tabs {
   tab = open_tab("/")

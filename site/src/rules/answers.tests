@@ -2,6 +2,7 @@ import ./calls { Call }
 import ./figure { Figure }
 import ./green { Facing, Pose, Spot }
 import ./model { Place, model_of }
+import ./programme
 import ./puzzle { Puzzle }
 import ./setup
 
@@ -26,6 +27,8 @@ pub fn made(title: Str, start: Figure, letters: Str) -> Puzzle {
 
   Puzzle { title, start: setup.of(start), marks }
 }
+
+pub const hey = programme.pieces[0].figure
 
 // A small dance with an obstacle and an awkward title. Its par is 5, by HLRHL.
 pub const rhyz_figure = figure.from_drawing("""

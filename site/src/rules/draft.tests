@@ -1,7 +1,5 @@
-import ./answers { called, made, rhyz, rhyz_figure }
+import ./answers { called, hey, made, rhyz, rhyz_figure }
 import ./programme
-
-const hey = programme.pieces[0].figure
 
 fn drafted(start: Figure, letters: Str, title: Str) -> Draft {
   Draft { start: setup.of(start), history: called(letters), title }

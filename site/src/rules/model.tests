@@ -66,6 +66,12 @@ pub fn Model.after(self, letter: Str) -> Model {
   Model { figure: @figure, letters, side }
 }
 
+// Tries every history of up to this many more calls.
+pub fn Model.can_finish(self, calls_left: Int) -> Bool {
+  @is_over()
+    or calls_left > 0 and ["H", "B", "L", "R"].any(it => @after(it).can_finish(calls_left - 1))
+}
+
 fn wanted(figure: Figure, from: Place, letter: Str) -> Place {
   Place { x, y, dx, dy } = from
   to = match letter {

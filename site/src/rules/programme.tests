@@ -1,7 +1,7 @@
 import ./answers { called, shortest }
 import ./beat
 import ./dance { Dance }
-import ./model { Model, model_of }
+import ./model { model_of }
 import ./search
 
 expect Set.of(pieces.map(piece => piece.id)).size == shortest.size
@@ -14,19 +14,13 @@ test "each piece is finished by its answer, and by nothing shorter" {
   expect search.shortest_ending(Dance(piece.figure), piece.par - 1) is none
 }
 
-fn can_finish(so_far: Model, calls_left: Int) -> Bool {
-  so_far.is_over()
-    or calls_left > 0
-      and ["H", "B", "L", "R"].any(it => can_finish(so_far.after(it), calls_left - 1))
-}
-
 // The page says that a dance at par "can’t be done in fewer". This doesn't take the search's word.
 test "trying every shorter history in the plain model finds no finish under par" {
   index = each(0..shortest.size)
   piece = pieces[index]
   expect model_of(piece.figure, shortest[index]).is_over()
   start = model_of(piece.figure, "")
-  expect can_finish(start, piece.par) and not can_finish(start, piece.par - 1)
+  expect start.can_finish(piece.par) and not start.can_finish(piece.par - 1)
 }
 
 test "every side has someone in time, someone one behind, and just one who is three behind" {

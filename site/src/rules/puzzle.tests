@@ -1,7 +1,7 @@
 import random
 import ./answers { made, rhyz, rhyz_figure }
 import ./green { Facing, Green, Obstacle, Spot }
-import ./model { Model, model_of }
+import ./model { model_of }
 import ./programme
 
 fn par(puzzle: Puzzle) -> Int? { solve(puzzle)?.answer.history.size }
@@ -48,12 +48,6 @@ fn draw_start(edit rng: random.Rng) -> Figure {
   Figure { green: ground, start: Setup { green: ground, poses }.dancers(), marks: poses }
 }
 
-fn can_finish(so_far: Model, calls_left: Int) -> Bool {
-  so_far.is_over()
-    or calls_left > 0
-      and ["H", "B", "L", "R"].any(it => can_finish(so_far.after(it), calls_left - 1))
-}
-
 test "on any green, the plain model can finish in par and in no fewer" {
   var rng = random.new(each(0..60))
   var letters = ""
@@ -62,7 +56,7 @@ test "on any green, the plain model can finish in par and in no fewer" {
   if puzzle.marks == puzzle.start.poses { return }
   answer = solve(puzzle)?.answer else panic("the maker's own calls finish it")
   expect model_of(answer.figure, calls.write(answer.history)).is_over()
-  expect not can_finish(model_of(answer.figure, ""), answer.history.size - 1)
+  expect not model_of(answer.figure, "").can_finish(answer.history.size - 1)
 }
 
 test "a title has 1 to 40 characters, and no space round it" {

@@ -1,52 +1,6 @@
-// Helpers that play the page, and read back what it draws.
-import test_tabs { BrowserTab, css, open_tab, wait }
-import ./rules/answers { called }
-import ./rules/calls { Call }
-import ./rules/link
-import ./rules/puzzle { Puzzle }
-
-// The simulated browser has no sound, so a test that left it on would move to Chromium.
-pub fn open_muted(address: Str = "/", browser: Str = "tab") -> BrowserTab {
-  tab = open_tab(address, browser: browser)
-  tab.store(:local, "dancers-a-beat-behind.sound", "false")
-  tab
-}
-
-pub fn call_out(tab: BrowserTab, letters: Str) {
-  for call in called(letters) { tab.click(call.label) }
-}
-
-pub fn numbered(number: Int) -> Text { css(".ribbon [aria-label^='Call {number}:']") }
-
-// Returns the numbered calls on the ribbon, as in "HHL".
-pub fn letters_called(tab: BrowserTab) -> Text {
-  List
-    .filled_by(tab.count(css(".ribbon .called")), i => {
-      name = tab.name_of(numbered(i + 1))
-      Call.all.first_where(call => name == "Call {i + 1}: {call.label}")?.letter else "?"
-    })
-    .join("")
-}
-
-pub fn offered(label: Str) -> Text { css(".offer [role=menuitemradio]", text: label) }
-
-pub fn change(tab: BrowserTab, number: Int, label: Str) {
-  tab.click(numbered(number))
-  tab.click(offered(label))
-}
-
-pub fn choose(tab: BrowserTab, label: Str) {
-  tab.click("Dances")
-  tab.click(label)
-}
-
-pub fn link_to(sent: Puzzle) -> Text { "/?puzzle={link.write(sent)}" }
-
-// Follows a link, and waits for its par to be worked out.
-pub fn follow(tab: BrowserTab, address: Str) {
-  tab.visit(address)
-  wait(100ms)
-}
+// Helpers that read back what the page draws and saves.
+import test_tabs { BrowserTab, css }
+import ../rules/calls { Call }
 
 pub fn title(tab: BrowserTab) -> Text { tab.texts(css(".heading h2")).join("") }
 
@@ -125,6 +79,21 @@ pub fn ribbon(tab: BrowserTab) -> List<Text> {
     .reversed()
 }
 
+// Returns the ribbon's calls from left to right, as in "HHL". One whose arrow, name and number
+// don't agree is a "?".
+pub fn letters_called(tab: BrowserTab) -> Text {
+  count = tab.count(css(".ribbon .called"))
+  var letters = ""
+  for number in 1..=count {
+    tile = ".ribbon li[data-lag='{count + 1 - number}'] .called"
+    (name, drawn) = (tab.name_of(css(tile)), arrow(tab, "{tile} [data-call]"))
+    call = Call.all.first_where(it => name == "Call {number}: {it.label}" and drawn == it.name)
+    letters.add(call?.letter else "?")
+  }
+
+  letters
+}
+
 pub fn thought(tab: BrowserTab, name: Str) -> Text {
   bubble = ".performer[data-who={name}] .thought"
   if tab.count(css(bubble)) == 0 { return "none" }
@@ -170,4 +139,9 @@ pub fn line(tab: BrowserTab, name: Str) -> Text {
         + "*".repeat(tab.count(css("{note} .clash")))
     })
     .join(" ")
+}
+
+pub fn all_saved(tab: BrowserTab) -> List<Text?> {
+  tab.stored_keys(:local).map(key => tab.stored(:local, key))
+    + tab.stored_keys(:session).map(key => tab.stored(:session, key))
 }
