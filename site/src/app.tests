@@ -1,5 +1,5 @@
 import test_tabs { BrowserTab, becomes_true, css, role, wait }
-import ./helpers/acting { call_out, open_muted }
+import ./helpers/acting { call_out, choose, click_at, open_muted, press_all }
 import ./helpers/reading {
   commentary, dancers, marks, name_tags, ribbon, roster, tally, thought, thoughts,
 }
@@ -130,9 +130,9 @@ test "starting again by mistake can be undone" {
 
 test "the keyboard calls, undoes and redoes" {
   tab = open_muted()
-  for key in ["right", "left", "up", "down"] { tab.press(key) }
+  press_all(tab, "right left up down")
   expect ribbon(tab) == ["right", "left C", "hop", "back B", "next A"]
-  for key in ["z", "z", "y"] { tab.press(key) }
+  press_all(tab, "z z y")
   expect ribbon(tab) == ["right C", "left", "hop B", "next A"]
 }
 
@@ -209,8 +209,7 @@ test "the page survives being used at random" {
 test "a long muddle with a full side still fits a phone" {
   tab = open_muted()
   tab.resize(360, 700)
-  tab.click("Dances")
-  tab.click("Bonny Green Garters")
+  choose(tab, "Bonny Green Garters")
   call_out(tab, "HHLHHRHHBLHH")
   expect not tab.overflows_horizontally(css("html"))
 }
@@ -291,10 +290,8 @@ test "the arrow keys scroll whatever has the focus and is too wide, and leave th
 
 test "after a click on the ribbon, the arrow keys still call" {
   tab = open_muted()
-  tab.point_at(css(".ribbon .tile.next"), 5.0, 5.0)
-  tab.pointer_down()
-  tab.pointer_up()
-  for key in ["left", "right"] { tab.press(key) }
+  click_at(tab, css(".ribbon .tile.next"), 5.0, 5.0)
+  press_all(tab, "left right")
   expect tally(tab) == "2 calls, par 4"
 }
 

@@ -1,7 +1,7 @@
 // A dance that's half called is the player's work, and only they may take its calls away.
 import random
 import test_tabs { BrowserTab, css, wait }
-import ./helpers/acting { call_out, choose, open_muted }
+import ./helpers/acting { call_out, choose, open_at, open_muted }
 import ./helpers/reading { dancers, letters_called, tally, title }
 import ./rules/answers { called, shortest }
 import ./rules/calls { Call }
@@ -211,8 +211,7 @@ test "a reload shows this tab's dance, and a new tab the one that was chosen las
 }
 
 test "a new tab opens at a friend's dance only once the player has tried it" {
-  tab = open_muted()
-  choose(tab, "Bean Setting")
+  tab = open_at("Bean Setting")
   tab.visit("/?dance=trunkles&calls=HHLHHL")
   expect title(open_muted()) == "Bean Setting"
   tab.click("Try it yourself")

@@ -1,7 +1,8 @@
 // Changing an earlier call on the ribbon. The ticket counts spots from 1, and these tests from 0.
 import test_tabs { BrowserTab, css, role, wait }
 import ./helpers/acting {
-  begin_draft, call_out, change, choose, keep_as, numbered, offered, open_muted, open_on_phone,
+  begin_draft, call_out, change, choose, click_at, keep_as, numbered, offered, open_at, open_muted,
+  open_on_phone, press_all, remove_dance,
 }
 import ./helpers/reading {
   commentary, dancers, letters_called, line, marks, name_tags, preview, tally,
@@ -10,12 +11,6 @@ import ./helpers/reading {
 with test_tabs
 
 fn offer_title(tab: BrowserTab) -> Text { tab.texts(css(".offer p")).join("") }
-
-fn press_at(tab: BrowserTab, target: Str) {
-  tab.point_at(target, 10.0, 10.0)
-  tab.pointer_down()
-  tab.pointer_up()
-}
 
 test "a changed call is danced afresh from the start, and survives a reload" {
   tab = open_muted()
@@ -88,8 +83,7 @@ test "only a change to another call clears what could be redone" {
 
 test "a full draft can be changed, and keeps all nine of its calls" {
   set_time_limit(120s)
-  tab = open_muted()
-  choose(tab, "Bonny Green Garters")
+  tab = open_at("Bonny Green Garters")
   begin_draft(tab, "HRHLHHLBR")
   change(tab, 2, "Turn left")
   if each(true, false) { tab.reload() }
@@ -137,9 +131,7 @@ test "pressing elsewhere closes the offer, and does nothing else" {
     box = tab.bounding_box(target)
     tab.click(numbered(1))
     expect offer_title(tab) == "Change call 1"
-    tab.point_at(css("html"), box.x + 20.0, box.y + 20.0)
-    tab.pointer_down()
-    tab.pointer_up()
+    click_at(tab, css("html"), box.x + 20.0, box.y + 20.0)
     expect letters_called(tab) == "HL" and offer_title(tab) == ""
   }
 }
@@ -148,7 +140,7 @@ test "after an offer that the mouse opened, the arrow keys still call" {
   tab = open_muted()
   call_out(tab, "HL")
   change(tab, 1, each("Hop", "Hop back"))
-  for key in ["left", "right"] { tab.press(key) }
+  press_all(tab, "left right")
   expect letters_called(tab)[1..] == "LLR"
 }
 
@@ -177,11 +169,11 @@ test "wait and next can't be changed" {
   tab = open_muted()
   call_out(tab, "H")
   for lag in [0, 2, 3] {
-    press_at(tab, css("li[data-lag='{lag}'] .tile"))
+    click_at(tab, css("li[data-lag='{lag}'] .tile"), 10.0, 10.0)
     expect offer_title(tab) == ""
   }
 
-  press_at(tab, css("li[data-lag='1'] .tile"))
+  click_at(tab, css("li[data-lag='1'] .tile"), 10.0, 10.0)
   expect offer_title(tab) == "Change call 1"
 }
 
@@ -199,18 +191,11 @@ test "the offer closes if another tab removes its dance" {
   keep_as(tab, "Mine")
   call_out(tab, "RR")
   tab.click(numbered(2))
-  other = open_muted()
-  other.click("Dances")
-  other.click(css(".own .remove"))
-  other.click(css(".confirm button", text: "Remove"))
+  remove_dance(open_muted(), "Mine")
   wait(100ms)
   expect tally(tab) == "0 calls, par 4" and offer_title(tab) == ""
   tab.press("up")
   expect letters_called(tab) == "H"
-}
-
-fn press_all(tab: BrowserTab, keys: Str) {
-  for key in keys.words() { tab.press(key) }
 }
 
 test "the keyboard alone changes a call and goes on calling, and the change is one step" {
@@ -366,9 +351,7 @@ test "a click on a finished dance's call doesn't take the arrow keys from the ca
   press_all(tab, "up up up right")
   wait(500ms)
   box = tab.bounding_box(numbered(2))
-  tab.point_at(css("html"), box.x + 20.0, box.y + 20.0)
-  tab.pointer_down()
-  tab.pointer_up()
+  click_at(tab, css("html"), box.x + 20.0, box.y + 20.0)
   press_all(tab, "z left")
   expect letters_called(tab) == "HHHL" and offer_title(tab) == ""
 }

@@ -1,6 +1,6 @@
 // A result link gives a friend exactly the calls that were made, or none.
 import test_tabs
-import ./helpers/acting { call_out, choose, copied_link, follow, keep_as, open_muted }
+import ./helpers/acting { begin_draft, call_out, choose, copied_link, follow, keep_as, open_muted }
 import ./helpers/reading { all_saved, title, toasts, your_dances }
 
 with test_tabs
@@ -16,9 +16,7 @@ fn link_from_gardens(letters: Str) -> Text {
 
 fn link_from_own_dance(letters: Str) -> Text {
   tab = open_muted(browser: "caller")
-  choose(tab, "Make a dance")
-  tab.click("Call the steps")
-  call_out(tab, letters)
+  begin_draft(tab, letters)
   keep_as(tab, "Mine")
   call_out(tab, letters)
   copied_link(tab)

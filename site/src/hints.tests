@@ -1,7 +1,7 @@
 // Whatever a hint says to do, the player can do it.
 import random
 import test_tabs { BrowserTab }
-import ./helpers/acting { call_out, change, open_muted }
+import ./helpers/acting { call_out, change, open_muted, press_all }
 import ./helpers/reading { commentary, tally }
 
 with test_tabs
@@ -44,7 +44,7 @@ test "a hint goes by the undos that are left, and not by the number of calls" {
     (thousand + "LLL", "z z z", "Start again"),
   )
   tab = resumed(letters)
-  for key in "{keys} h".words() { tab.press(key) }
+  press_all(tab, "{keys} h")
   expect commentary(tab) == "{advice} to get back on course for par."
 }
 
@@ -83,7 +83,7 @@ test "every hint can be obeyed and leads to a finish, in a short muddle or one p
   length = rng.below(12) + (if seed < 4 { 0 } else { 1001 })
   tab = resumed("HH"[..rng.below(3)] + "L".repeat(length))
   for _ in 0..6 {
-    for key in ["left", "z", "z z", "y", "r z"][rng.below(5)].words() { tab.press(key) }
+    press_all(tab, ["left", "z", "z z", "y", "r z"][rng.below(5)])
   }
 
   for _ in 0..5 {
@@ -99,7 +99,7 @@ test "every hint can be obeyed and leads to a finish, after calls have been chan
   tab = resumed("HLLL")
   for _ in 0..4 {
     change(tab, 1 + rng.below(3), ["Hop", "Hop back", "Turn left"][rng.below(3)])
-    for key in ["left", "left z", "z y", "r z"][rng.below(4)].words() { tab.press(key) }
+    press_all(tab, ["left", "left z", "z y", "r z"][rng.below(4)])
   }
 
   for _ in 0..5 {

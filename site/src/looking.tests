@@ -1,6 +1,6 @@
 import random
 import test_tabs { BrowserTab, css, wait }
-import ./helpers/acting { call_out, open_muted, open_on_phone }
+import ./helpers/acting { call_out, open_muted, open_on_phone, press_all }
 import ./helpers/reading { all_saved, preview, roster, tally }
 import ./rules/calls { Call }
 
@@ -232,7 +232,7 @@ const adas_steps: List<Text> = ["bumps", "hops_in_place", "turns_left", "turns_r
 // Returns a tab that's three calls in, with a fourth to redo.
 fn midway() -> BrowserTab {
   tab = open_muted()
-  for key in ["left", "up", "right", "down", "z"] { tab.press(key) }
+  press_all(tab, "left up right down z")
   tab
 }
 

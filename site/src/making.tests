@@ -2,7 +2,8 @@
 import test_tabs { BrowserTab, css, role, wait }
 import ./adding { Pace }
 import ./helpers/acting {
-  SlowDevice, answer, begin_draft, call_out, choose, follow, keep_as, link_to, open_muted,
+  SlowDevice, answer, begin_draft, call_out, choose, follow, keep_as, link_to, open_at, open_muted,
+  press_all, remove_dance,
 }
 import ./helpers/reading {
   commentary, dancers, letters_called, marks, preview, ribbon, tally, title, toasts, your_dances,
@@ -45,8 +46,7 @@ test "two dances share a title, and each has its own par and best" {
   call_out(tab, "LLLL")
   expect tab.is_visible("Danced in 4 calls") and tab.is_visible(role(:img, "Gold rosette"))
 
-  tab.click("Dances")
-  tab.click(css(".own li:first-child .remove"))
+  choose(tab, css(".own li:first-child .remove"))
   answer(tab, "Remove")
   expect tab.count(css(".own [aria-label='Gold rosette']")) == 1
   tab.click("Close")
@@ -57,8 +57,7 @@ test "two dances share a title, and each has its own par and best" {
 
 test "a draft takes nine calls and survives a reload, and its par may be less" {
   set_time_limit(120s)
-  tab = open_muted()
-  choose(tab, "Bonny Green Garters")
+  tab = open_at("Bonny Green Garters")
   begin_draft(tab, "HRHLHHLB")
   tab.hover("Hop")
   expect preview(tab) != ""
@@ -69,7 +68,7 @@ test "a draft takes nine calls and survives a reload, and its par may be less" {
   tab.reload()
   expect tally(tab) == "9 calls, 9 at most" and ribbon(tab) == called
   expect tab.value("Title") == "Nine"
-  for key in ["z", "y"] { tab.press(key) }
+  press_all(tab, "z y")
   keep_as(tab, "Nine")
   expect tally(tab) == "0 calls, par 9" and marks(tab) == "3,3> 3,2> 1,0v 4,0< 2,1< 1,2v"
 
@@ -84,7 +83,7 @@ test "a draft has the usual keys and previews, and no marks or hints" {
   tab = open_muted()
   call_out(tab, "HHHR")
   begin_draft(tab)
-  for key in ["up", "left", "down", "z", "z", "y", "r", "z", "h"] { tab.press(key) }
+  press_all(tab, "up left down z z y r z h")
   wait(10s)
   expect ribbon(tab) == ["hop", "left B", "next AC"] and dancers(tab) == "1,3^ 2,1v 1,2v"
   expect commentary(tab) == "Ada and Old Col clash sticks, and are in time."
@@ -201,9 +200,7 @@ test "removing the dance that a draft began from leaves the draft open, with its
   begin_draft(tab, "HH")
   keep_as(tab, "Mine")
   begin_draft(tab, "LH")
-  choose(tab, "Remove Mine")
-  answer(tab, "Remove")
-  tab.click("Close")
+  remove_dance(tab, "Mine")
   expect title(tab) == "Call the steps" and letters_called(tab) == "LH"
   tab.press("z")
   expect letters_called(tab) == "L"

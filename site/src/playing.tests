@@ -1,7 +1,7 @@
 // Plays the page, and compares all that it shows with the plain model.
 import random
 import test_tabs { BrowserTab, css }
-import ./helpers/acting { call_out, change, open_muted }
+import ./helpers/acting { call_out, change, open_at }
 import ./helpers/reading { arrow, dancers, line, marks, name_tags, names, ribbon, roster, thoughts }
 import ./rules/answers { shortest }
 import ./rules/cast
@@ -92,17 +92,10 @@ fn check_calling(tab: BrowserTab, plain: Model) {
   expect tab.count(css(".roster .tick")) == placed_count(plain)
 }
 
-fn open_piece(piece: Piece) -> BrowserTab {
-  tab = open_muted()
-  tab.click("Dances")
-  tab.click(piece.title)
-  tab
-}
-
 test "each piece is shown as the model dances it, from the first call to the formation" {
   index = each(0..shortest.size)
   piece = programme.pieces[index]
-  tab = open_piece(piece)
+  tab = open_at(piece.title)
   expect marks(tab) == piece.figure.marks.map(mark => drawn(place_of(mark))).join(" ")
   var plain = model_of(piece.figure, "")
   check_calling(tab, plain)
@@ -115,7 +108,7 @@ test "each piece is shown as the model dances it, from the first call to the for
 
 test "each line of the roster, and each mark, says whose it is" {
   piece = programme.pieces[11]
-  tab = open_piece(piece)
+  tab = open_at(piece.title)
   for i, mark in piece.figure.marks {
     label = ":is(.mark, .mark-tag)[data-who={names[i]}] .label"
     expect tab.texts(css(label)) == [initials[i]]
@@ -139,7 +132,7 @@ test "each beat of a performance, and its score, are those that were danced" {
   set_time_limit(120s)
   (index, letters) = each((0, "LLBLLLLRLRRHHR"), (7, "HHLHHL"), (11, "HLRHLLLHR"))
   piece = programme.pieces[index]
-  tab = open_piece(piece)
+  tab = open_at(piece.title)
   call_out(tab, letters)
   beats = List.filled_by(letters.size + 1, beat => model_of(piece.figure, letters[..beat]))
   for beat, plain in beats {
@@ -168,7 +161,7 @@ test "each dancer's preview is the step that they would take" {
   set_time_limit(120s)
   (index, letters) = each((0, ""), (0, "LHR"), (0, "LLBLLLLRLRRH"), (7, "HHLH"), (11, "HLRHLL"))
   piece = programme.pieces[index]
-  tab = open_piece(piece)
+  tab = open_at(piece.title)
   call_out(tab, letters)
   plain = model_of(piece.figure, letters)
   for letter in ["H", "B", "L", "R"] {
@@ -193,7 +186,7 @@ const arrows: List<(Text, Text)> = [("up", "H"), ("down", "B"), ("left", "L"), (
 // Presses keys at random, and returns the longest lag that was shown. Most of the keys are calls,
 // since it takes a long dance for lags to build up.
 fn play_at_random(piece: Piece, seed: Int) -> Int {
-  tab = open_piece(piece)
+  tab = open_at(piece.title)
   start = model_of(piece.figure, "")
   var rng = random.new(seed), longest_lag = 0
   var plain = copy start, past = List<Model>(), future = List<Model>()
@@ -238,7 +231,7 @@ test "a change shows what its calls give from the start, and one Undo gives back
   set_time_limit(120s)
   index = each(0, 3, 7, 11)
   piece = programme.pieces[index]
-  tab = open_piece(piece)
+  tab = open_at(piece.title)
   var rng = random.new(index)
   var plain = model_of(piece.figure, shortest[index][1..] + "LH")
   call_out(tab, plain.letters)

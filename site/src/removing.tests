@@ -1,6 +1,6 @@
 // Removing a dance forgets all about it, and nothing about any other.
 import test_tabs { BrowserTab, css, wait }
-import ./helpers/acting { call_out, choose, follow, link_to, open_muted }
+import ./helpers/acting { call_out, choose, follow, link_to, open_muted, remove_dance }
 import ./helpers/reading { tally, title, your_dances }
 import ./rules/answers { hey, made }
 
@@ -15,24 +15,16 @@ fn settle_in(tab: BrowserTab, name: Str, letters: Str) {
   call_out(tab, "R")
 }
 
-fn remove(tab: BrowserTab, name: Str, answer: Str = "Remove") {
-  tab.click("Dances")
-  tab.click("Remove {name}")
-  expect tab.is_visible("Remove “{name}”?")
-  tab.click(css(".confirm button", text: answer))
-  tab.click("Close")
-}
-
 test "Remove asks first, and then forgets just that dance" {
   tab = open_muted()
   call_out(tab, "HH")
   settle_in(tab, "Two", "LL")
   settle_in(tab, "One", "HH")
-  remove(tab, "One", answer: "Cancel")
+  remove_dance(tab, "One", reply: "Cancel")
   expect your_dances(tab) == ["Two: Par 2 · best 2", "One: Par 2 · best 2"]
   expect title(tab) == "One" and tally(tab) == "1 call, par 2"
 
-  remove(tab, "One")
+  remove_dance(tab, "One")
   expect title(tab) == "Shepherd’s Hey" and tally(tab) == "2 calls, par 4"
   expect your_dances(tab) == ["Two: Par 2 · best 2"]
   for text in [
@@ -54,7 +46,7 @@ test "removing a dance that isn't open leaves the open one, with its redo" {
   settle_in(tab, "One", "HH")
   settle_in(tab, "Two", "LL")
   tab.press("z")
-  remove(tab, "One")
+  remove_dance(tab, "One")
   tab.press("y")
   expect title(tab) == "Two" and tally(tab) == "1 call, par 2"
 }
@@ -63,7 +55,7 @@ test "a dance that another tab removes closes here too, and comes back with noth
   (tab, other) = (open_muted(), open_muted())
   for name in ["One", "Again"] {
     settle_in(tab, name, "HH")
-    remove(other, name)
+    remove_dance(other, name)
     wait(100ms)
     expect title(tab) == "Shepherd’s Hey" and your_dances(tab) == []
   }

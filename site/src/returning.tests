@@ -3,7 +3,7 @@
 // and they hand the storage over. test/back.py tries the real thing.
 import random
 import test_tabs { BrowserTab }
-import ./helpers/acting { call_out, choose, follow, open_muted }
+import ./helpers/acting { begin_draft, call_out, choose, follow, open_muted }
 import ./helpers/reading { letters_called, title }
 
 with test_tabs
@@ -105,8 +105,7 @@ test "a page that comes back or reloads shows what it did, with the tab's calls 
   var rng = random.new(each(0..8))
   var visit = Visit { pages: [open_muted(), open_muted()] }
   other_tab = open_muted()
-  choose(visit.tab(), "Make a dance")
-  visit.tab().click("Call the steps")
+  begin_draft(visit.tab())
   visit.go_to(:hey)
   for _ in 0..50 {
     match rng.below(20) {

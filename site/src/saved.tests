@@ -1,16 +1,9 @@
-import test_tabs { BrowserTab, css, wait }
-import ./helpers/acting { call_out, open_muted }
-import ./helpers/reading { dancers, marks, tally }
+import test_tabs { css, wait }
+import ./helpers/acting { call_out, choose, open_at, open_muted }
+import ./helpers/reading { card, dancers, marks, tally }
 import ./rules/answers { shortest }
 
 with test_tabs
-
-fn card(tab: BrowserTab, id: Str) -> Text {
-  tab.click("Dances")
-  text = tab.texts(css("[data-piece={id}] small")).join("")
-  tab.click("Close")
-  text
-}
 
 test "the whole programme can be danced at par, one piece after another" {
   set_time_limit(120s)
@@ -45,9 +38,7 @@ test "the best finish is kept through a reload, and a worse one doesn't replace 
 }
 
 test "the page comes back to the piece that was chosen last" {
-  tab = open_muted()
-  tab.click("Dances")
-  tab.click("Bean Setting")
+  tab = open_at("Bean Setting")
   tab.reload()
   expect tab.is_visible("Dance 4 of 12") and dancers(tab) == "3,1v 4,2v 1,0>"
   expect tab.count(css(".obstacle")) == 2
@@ -72,16 +63,14 @@ test "moving on stops the performance, and the best can be watched later" {
   tab.click("Next dance")
   wait(10s)
   expect dancers(tab) == "3,2^ 4,0< 1,0v"
-  tab.click("Dances")
-  tab.click("Watch your best Shepherd’s Hey")
+  choose(tab, "Watch your best Shepherd’s Hey")
   wait(1500ms)
   expect dancers(tab) == "1,3> 2,0v 1,2v" and tab.is_visible("Beat 1 of 4")
 }
 
 test "two tabs each keep their own dance, and share their rosettes" {
   (one, other) = (open_muted(), open_muted())
-  other.click("Dances")
-  other.click("Country Gardens")
+  choose(other, "Country Gardens")
   call_out(one, "HHH")
   call_out(other, "HLHL")
   call_out(one, "R")

@@ -1,6 +1,6 @@
 // Setting out a green, by the mouse, a finger and the keyboard.
 import test_tabs { css, open_blank_tab, role, wait }
-import ./helpers/acting { call_out, keep_as, link_to, setting_out, spot }
+import ./helpers/acting { call_out, copied_link, keep_as, link_to, press_all, setting_out, spot }
 import ./helpers/reading { commentary, dancers, marks, name_tags, tally, title }
 import ./rules/answers { rhyz }
 
@@ -30,8 +30,7 @@ test "a dance is set out, called, kept and played" {
   keep_as(tab, "Rhyz & <Co> #1 é")
   expect title(tab) == "Rhyz & <Co> #1 é" and tally(tab) == "0 calls, par 5"
   expect marks(tab) == "2,2^ 3,2v 1,0^"
-  tab.click("Copy puzzle link")
-  expect (tab.copied() else "").ends_with(link_to(rhyz))
+  expect copied_link(tab, "Copy puzzle link") == link_to(rhyz)
   tab.click("Dances")
   expect tab.count(css(".rosette")) == 0
   tab.click("Close")
@@ -70,14 +69,14 @@ test "the keyboard sets out a green, and its arrows and letters call nothing" {
   tab = setting_out()
   tab.press_in("Give up", "tab")
   expect tab.is_focused("Column 1, row 1: empty")
-  for key in ["up", "right", "right", "enter"] { tab.press(key) }
+  press_all(tab, "up right right enter")
   expect commentary(tab) == "Press the spot to move Ben to."
   for key in ["down", "space", "left", "down", "enter", "escape", "left", "enter", "h", "r"] {
     tab.press(key)
   }
 
   expect dancers(tab) == "0,3> 2,1v 1,2v" and tally(tab) == "0 calls, 9 at most"
-  for key in ["tab", "tab", "enter", "shift+tab", "shift+tab", "down", "enter"] { tab.press(key) }
+  press_all(tab, "tab tab enter shift+tab shift+tab down enter")
   expect tab.is_focused("Column 1, row 4: Ada, facing south")
 }
 

@@ -1,6 +1,6 @@
 import test_tabs { css, open_tab, wait }
-import ./helpers/acting { call_out, copied_link, open_muted }
-import ./helpers/reading { dancers, line, marks, tally }
+import ./helpers/acting { call_out, copied_link, open_at, open_muted }
+import ./helpers/reading { card, dancers, line, marks, tally }
 
 with test_tabs
 
@@ -19,9 +19,7 @@ test "a copied link names the site, and has nothing left over from the player's 
 test "a copied link gives a friend the same piece, and every step of it" {
   (title, letters) =
     each(("Shepherd’s Hey", "LLBLLLLRLRRHHR"), ("Bonny Green Garters", "HLRHLLLHR"))
-  tab = open_muted()
-  tab.click("Dances")
-  tab.click(title)
+  tab = open_at(title)
   call_out(tab, letters)
   friend = open_tab(copied_link(tab), browser: "friend")
   expect friend.is_visible(title)
@@ -38,8 +36,7 @@ test "a friend's shorter dance doesn't replace the player's own best" {
   tab.click("Watch")
   wait(10s)
   expect tab.is_visible("Beat 4 of 4")
-  tab.click("Dances")
-  expect tab.texts(css("[data-piece=shepherds-hey] small")) == ["Par 4 · best 6"]
+  expect card(tab, "shepherds-hey") == "Par 4 · best 6"
 }
 
 test "a friend's dance waits to be watched, and earns no rosette" {

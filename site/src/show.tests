@@ -1,5 +1,5 @@
 import test_tabs { BrowserTab, becomes_true, css, role, wait }
-import ./helpers/acting { call_out, open_muted }
+import ./helpers/acting { call_out, open_at, open_muted }
 import ./helpers/reading { dancers, line, name_tags, ribbon, tally }
 
 with test_tabs
@@ -66,9 +66,7 @@ test "undoing at any point in the performance goes back to calling" {
 }
 
 fn finish(title: Str, letters: Str) -> BrowserTab {
-  tab = open_muted()
-  tab.click("Dances")
-  tab.click(title)
+  tab = open_at(title)
   call_out(tab, letters)
   tab
 }

@@ -25,6 +25,17 @@ pub fn call_out(tab: BrowserTab, letters: Str) {
   for call in called(letters) { tab.click(call.label) }
 }
 
+pub fn press_all(tab: BrowserTab, keys: Str) {
+  for key in keys.words() { tab.press(key) }
+}
+
+// Presses whatever is at this point of the target, where `tab.click` would need a control.
+pub fn click_at(tab: BrowserTab, target: Str, x: F64, y: F64) {
+  tab.point_at(target, x, y)
+  tab.pointer_down()
+  tab.pointer_up()
+}
+
 pub fn numbered(number: Int) -> Text { css(".ribbon [aria-label^='Call {number}:']") }
 
 pub fn offered(label: Str) -> Text { css(".offer [role=menuitemradio]", text: label) }
@@ -37,6 +48,12 @@ pub fn change(tab: BrowserTab, number: Int, label: Str) {
 pub fn choose(tab: BrowserTab, label: Str) {
   tab.click("Dances")
   tab.click(label)
+}
+
+pub fn open_at(title: Str) -> BrowserTab {
+  tab = open_muted()
+  choose(tab, title)
+  tab
 }
 
 pub fn link_to(sent: Puzzle) -> Text { "/?puzzle={link.write(sent)}" }
@@ -62,12 +79,18 @@ pub fn keep_as(tab: BrowserTab, name: Str) {
   wait(100ms)
 }
 
+pub fn remove_dance(tab: BrowserTab, name: Str, reply: Str = "Remove") {
+  choose(tab, "Remove {name}")
+  expect tab.is_visible("Remove “{name}”?")
+  answer(tab, reply)
+  tab.click("Close")
+}
+
 // Spots are counted from 1 here, as a player counts them.
 pub fn spot(column: Int, row: Int) -> Text { css("[aria-label^='Column {column}, row {row}:']") }
 
 pub fn setting_out(dance: Str = "Shepherd’s Hey") -> BrowserTab {
-  tab = open_muted()
-  choose(tab, dance)
+  tab = open_at(dance)
   choose(tab, "Make a dance")
   tab
 }

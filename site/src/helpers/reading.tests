@@ -7,6 +7,14 @@ pub fn title(tab: BrowserTab) -> Text { tab.texts(css(".heading h2")).join("") }
 // Leaves out the button that dismisses each.
 pub fn toasts(tab: BrowserTab) -> Text { tab.texts(css(".toast")).join(" ").replace(" ×", "") }
 
+// Returns what a dance's card under "Dances" says, such as "Par 4 · best 4".
+pub fn card(tab: BrowserTab, id: Str) -> Text {
+  tab.click("Dances")
+  text = tab.texts(css("[data-piece={id}] small")).join("")
+  tab.click("Close")
+  text
+}
+
 // Returns the cards under "Your dances", such as "Twins: Par 4 · best 4".
 pub fn your_dances(tab: BrowserTab) -> List<Text> {
   tab.click("Dances")

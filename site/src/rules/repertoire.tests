@@ -1,7 +1,5 @@
-import ./answers { made, rhyz }
+import ./answers { hey, made, rhyz }
 import ./green { Obstacle, Spot }
-
-const hey = programme.pieces[0].figure
 
 fn add(edit all: Repertoire, id: Str, added: Puzzle) -> Text {
   all.add(id, puzzle.solve(added) else panic("it has no answer")).id
