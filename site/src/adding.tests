@@ -13,7 +13,7 @@ with test_tabs
 fn check_rhyz(tab: BrowserTab) {
   expect title(tab) == "Rhyz & <Co> #1 é"
   expect tab.is_visible(role(:img, "The village green, 4 spots wide and 3 deep"))
-  expect dancers(tab) == "0,2> 3,0v 0,0>" and marks(tab) == "2,2^ 3,2v 1,0^"
+  expect dancers(tab) == "1,3> 4,1v 1,1>" and marks(tab) == "3,3^ 4,3v 2,1^"
   expect tab.attribute(css(".obstacle"), "transform") == "translate(150 126)"
 }
 

@@ -9,28 +9,28 @@ with test_tabs
 test "the first dance is drawn with its marks" {
   tab = open_muted()
   expect tab.is_visible("Shepherd’s Hey") and tab.is_visible("Dance 1 of 12")
-  expect dancers(tab) == "0,3> 2,0v 1,2v"
-  expect marks(tab) == "3,3v 2,3v 1,3v"
+  expect dancers(tab) == "1,4> 3,1v 2,3v"
+  expect marks(tab) == "4,4v 3,4v 2,4v"
   expect tally(tab) == "0 calls, par 4"
 }
 
 test "each dancer gets to a call in their own time" {
   tab = open_muted()
   call_out(tab, "H")
-  expect dancers(tab) == "1,3> 2,0v 1,2v"
+  expect dancers(tab) == "2,4> 3,1v 2,3v"
   call_out(tab, "R")
-  expect dancers(tab) == "1,3v 2,1v 1,2v"
+  expect dancers(tab) == "2,4v 3,2v 2,3v"
   call_out(tab, "L")
-  expect dancers(tab) == "1,3> 2,1< 1,2v"
+  expect dancers(tab) == "2,4> 3,2< 2,3v"
   call_out(tab, "B")
-  expect dancers(tab) == "0,3> 2,1v 1,3v"
+  expect dancers(tab) == "1,4> 3,2v 2,4v"
   expect tally(tab) == "4 calls, par 4"
 }
 
 test "after a clash with Ada, Old Col obeys at once" {
   tab = open_muted()
   call_out(tab, "HLR")
-  expect dancers(tab) == "1,3> 2,1> 1,2<"
+  expect dancers(tab) == "2,4> 3,2> 2,3<"
 }
 
 test "the ribbon, the roster and the bubbles agree on what each dancer does next" {
@@ -57,7 +57,7 @@ test "a clash moves Old Col up the ribbon" {
 test "only a dancer who faces the right way on their mark is counted" {
   tab = open_muted()
   call_out(tab, "HHH")
-  expect dancers(tab) == "3,3> 2,2v 1,2v" and tab.is_visible("0 of 3 in formation")
+  expect dancers(tab) == "4,4> 3,3v 2,3v" and tab.is_visible("0 of 3 in formation")
   call_out(tab, "L")
   expect tab.is_visible("2 of 3 in formation") and tab.count(css(".mark.met")) == 2
   expect tab.count(css(".mark.covered[data-who=ada]")) == 1
@@ -79,7 +79,7 @@ test "a bump is pointed out, and moves the dancer down the ribbon" {
   call_out(tab, "LHRH")
   expect commentary(tab) == "Ada bumps, and loses a count."
   expect tab.texts(css(".burst")) == ["Oof!"]
-  expect dancers(tab) == "0,2> 3,0v 1,2>"
+  expect dancers(tab) == "1,3> 4,1v 2,3>"
   expect ribbon(tab) == ["left", "hop C", "right", "hop AB", "next"]
 }
 
@@ -87,7 +87,7 @@ test "a bump is pointed out, and moves the dancer down the ribbon" {
 test "a long lag is shown in full, and points to the same call wherever it's shown" {
   tab = open_muted()
   call_out(tab, "HRBLRLRLRL")
-  expect dancers(tab) == "1,3v 3,1< 1,2v"
+  expect dancers(tab) == "2,4v 4,2< 2,3v"
   expect name_tags(tab) == ["A −8", "B −1", "C −10"]
   expect roster(tab) == ["8 behind: Hop back", "1 behind: Turn left", "10 behind: Hop"]
   expect thoughts(tab) == ["back", "left", "hop"]
@@ -123,9 +123,9 @@ test "starting again by mistake can be undone" {
   call_out(tab, "HH")
   tab.click("Start again")
   tab.press("r")
-  expect dancers(tab) == "0,3> 2,0v 1,2v"
+  expect dancers(tab) == "1,4> 3,1v 2,3v"
   tab.click("Undo")
-  expect dancers(tab) == "2,3> 2,1v 1,2v"
+  expect dancers(tab) == "3,4> 3,2v 2,3v"
 }
 
 test "the keyboard calls, undoes and redoes" {
@@ -312,7 +312,7 @@ test "on a phone, the tag of a mark that's stood on is in front of the dancer, a
   tab.resize(390, 800)
   call_out(tab, "HRB" + "L".repeat(9))
   tag = ".mark-tag[data-who=col]"
-  expect dancers(tab).starts_with("1,3v") and tab.texts(css(tag)) == ["C"]
+  expect dancers(tab).starts_with("2,4v") and tab.texts(css(tag)) == ["C"]
   expect tab.attribute(css("{tag} path"), "transform") == "translate(12 0) rotate(180)"
   expect tab.count(css(".performer ~ {tag}")) == 1 and tab.count(css("{tag} ~ .performer")) == 0
   expect tab.bounding_box(css("{tag} text")).height >= 14.0

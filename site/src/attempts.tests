@@ -30,7 +30,7 @@ test "a half-called dance is still there after a look at the best, another dance
 
   wait(10s)
   choose(tab, "Shepherd’s Hey")
-  expect tally(tab) == "3 calls, par 4" and dancers(tab) == "3,3> 2,2v 1,2v"
+  expect tally(tab) == "3 calls, par 4" and dancers(tab) == "4,4> 3,3v 2,3v"
 }
 
 test "a dance that's started from watching its best is the one that a reload comes back to" {

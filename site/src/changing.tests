@@ -1,4 +1,4 @@
-// Changing an earlier call on the ribbon. The ticket counts spots from 1, and these tests from 0.
+// Changing an earlier call on the ribbon.
 import test_tabs { BrowserTab, css, role, wait }
 import ./helpers/acting {
   begin_draft, call_out, change, choose, click_at, keep_as, numbered, offered, open_at, open_muted,
@@ -26,7 +26,7 @@ test "a changed call is danced afresh from the start, and survives a reload" {
     expect letters_called(tab) == "HHBLL"
       and tally(tab) == "5 calls, par 4"
       and offer_title(tab) == ""
-    expect dancers(tab) == "1,3< 2,1> 1,2>" and name_tags(tab) == ["A", "B −1", "C"]
+    expect dancers(tab) == "2,4< 3,2> 2,3>" and name_tags(tab) == ["A", "B −1", "C"]
     tab.reload()
   }
 }
@@ -45,7 +45,7 @@ test "a change that reaches the formation is a finish, and drops the later calls
 
   // The performance begins by itself.
   wait(2s)
-  expect dancers(tab) == "0,3> 2,0v 1,2v"
+  expect dancers(tab) == "1,4> 3,1v 2,3v"
   tab.press("z")
   wait(5s)
   expect letters_called(tab) == "HLHRLL" and tally(tab) == "6 calls, par 4"
@@ -91,7 +91,7 @@ test "a full draft can be changed, and keeps all nine of its calls" {
   expect letters_called(tab) == "HLHLHHLBR"
     and commentary(tab) == "A dance can have no more than 9 calls."
   keep_as(tab, "Mended")
-  expect tally(tab) == "0 calls, par 9" and marks(tab) == "0,1< 1,0v 2,0^ 5,3> 4,0< 2,3>"
+  expect tally(tab) == "0 calls, par 9" and marks(tab) == "1,2< 2,1v 3,1^ 6,4> 5,1< 3,4>"
 }
 
 test "a draft goes on past its dance's formation, and leaves that dance's calls alone" {
@@ -291,7 +291,7 @@ test "a finger swipes back to a call, which opens nothing, and then taps to chan
 
   tab.tap(offered("Hop"))
   expect letters_called(tab) == "HHB" + "L".repeat(9) and tally(tab) == "12 calls, par 4"
-  expect dancers(tab) == "1,3^ 2,1v 1,2v" and name_tags(tab) == ["A", "B −1", "C"]
+  expect dancers(tab) == "2,4^ 3,2v 2,3v" and name_tags(tab) == ["A", "B −1", "C"]
 }
 
 fn tap_at(tab: BrowserTab, x: F64, y: F64) {

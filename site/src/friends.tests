@@ -100,7 +100,7 @@ test "a friend's dance that's watched from the player's best leaves their half-c
   tab.click(watch_friend)
   tab.click("Back to your dance")
   wait(10s)
-  expect tally(tab) == "2 calls, par 4" and dancers(tab) == "2,3> 2,1v 1,2v"
+  expect tally(tab) == "2 calls, par 4" and dancers(tab) == "3,4> 3,2v 2,3v"
 }
 
 test "a player who keeps stopping to watch has the same calls, undo and redo as one who doesn't" {

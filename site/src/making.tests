@@ -41,7 +41,7 @@ test "two dances share a title, and each has its own par and best" {
 
   begin_draft(tab, "LLLLLLLL")
   keep_as(tab, "Twins")
-  expect tally(tab) == "0 calls, par 4" and marks(tab) == "0,3> 2,0< 1,2>"
+  expect tally(tab) == "0 calls, par 4" and marks(tab) == "1,4> 3,1< 2,3>"
   expect your_dances(tab) == ["Twins: Par 1 · best 1", "Twins: Par 4"]
   call_out(tab, "LLLL")
   expect tab.is_visible("Danced in 4 calls") and tab.is_visible(role(:img, "Gold rosette"))
@@ -70,7 +70,7 @@ test "a draft takes nine calls and survives a reload, and its par may be less" {
   expect tab.value("Title") == "Nine"
   press_all(tab, "z y")
   keep_as(tab, "Nine")
-  expect tally(tab) == "0 calls, par 9" and marks(tab) == "3,3> 3,2> 1,0v 4,0< 2,1< 1,2v"
+  expect tally(tab) == "0 calls, par 9" and marks(tab) == "4,4> 4,3> 2,1v 5,1< 3,2< 2,3v"
 
   begin_draft(tab, "HLHRHLHRH")
   keep_as(tab, "Eight")
@@ -85,7 +85,7 @@ test "a draft has the usual keys and previews, and no marks or hints" {
   begin_draft(tab)
   press_all(tab, "up left down z z y r z h")
   wait(10s)
-  expect ribbon(tab) == ["hop", "left B", "next AC"] and dancers(tab) == "1,3^ 2,1v 1,2v"
+  expect ribbon(tab) == ["hop", "left B", "next AC"] and dancers(tab) == "2,4^ 3,2v 2,3v"
   expect commentary(tab) == "Ada and Old Col clash sticks, and are in time."
   expect tab.count(css(".mark, .mark-tag, .placed")) == 0 and not tab.is_visible("Hint")
   for key in ["shift", "right"] { tab.key_down(key) }

@@ -41,7 +41,7 @@ fn degrees(place: Place) -> Int {
 }
 
 fn drawn(place: Place) -> Text {
-  "{place.x},{place.y}{["^", ">", "v", "<"][degrees(place) / 90]}"
+  "{place.x + 1},{place.y + 1}{["^", ">", "v", "<"][degrees(place) / 90]}"
 }
 
 fn expected_ribbon(plain: Model) -> List<Text> {

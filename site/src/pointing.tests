@@ -1,8 +1,8 @@
 // What the mouse and a finger act on in the picture, while a green is set out.
 import random
 import test_tabs { BrowserTab, css }
-import ./helpers/acting { setting_out, spot }
-import ./helpers/reading { commentary, dancers }
+import ./helpers/acting { click_at, setting_out, spot }
+import ./helpers/reading { commentary, dancers, middle_of }
 
 with test_tabs
 
@@ -41,7 +41,7 @@ test "a dancer follows a steady drag to the next spot" {
   set_time_limit(120s)
   tab = setting_out()
   drag(tab, [middle(tab, spot(1, 4)), middle(tab, spot(2, 4))], each(1.0, 3.0, 5.0))
-  expect dancers(tab) == "1,3> 2,0v 1,2v"
+  expect dancers(tab) == "2,4> 3,1v 2,3v"
 }
 
 test "a drag may pass over anything, but has to end on a free spot" {
@@ -50,14 +50,14 @@ test "a drag may pass over anything, but has to end on a free spot" {
   (ada, ben, col) = (middle(tab, spot(1, 4)), middle(tab, spot(3, 1)), middle(tab, spot(2, 3)))
   corner = middle(tab, spot(5, 1))
   drag(tab, [ada, col, sky(tab), corner], 5.0)
-  expect dancers(tab) == "4,0> 2,0v 1,2v"
+  expect dancers(tab) == "5,1> 3,1v 2,3v"
   drag(tab, [corner, ben], 5.0)
   expect commentary(tab) == "That would put Ada and Ben on one spot."
   drag(tab, [corner, sky(tab)], 5.0)
-  expect dancers(tab) == "4,0> 2,0v 1,2v"
+  expect dancers(tab) == "5,1> 3,1v 2,3v"
 }
 
-// These are the picture's own units, in which a spot is 100 by 84 and the green begins at 0, 0.
+// These are the picture's own units, as `middle_of` gives them.
 fn point_in_picture(tab: BrowserTab, x: Int, y: Int) { tab.point_at(css(".stage"), F64(x), F64(y)) }
 
 // Returns a place in a spot, which is as often at its very edge as not. It may be just off the
@@ -75,17 +75,18 @@ test "whatever way a drag goes, it ends on the spot where it's let go, or change
   tab = setting_out()
   tab.resize(width, 800)
   tab.click(tool)
-  var side: List<(Int, Int)> = [(0, 3), (2, 0), (1, 2)]
+  var side: List<(Int, Int)> = [(1, 4), (3, 1), (2, 3)]
   for _ in 0..20 {
     who = rng.below(3)
-    point_in_picture(tab, side[who].0 * 100 + 50, side[who].1 * 84 + 42)
+    home = middle_of(side[who].0, side[who].1)
+    point_in_picture(tab, home.0, home.1)
     tab.pointer_down()
     var way = List<(Int, Int)>()
     for _ in 0..=rng.below(3) { way.push(draw_place(edit rng)) }
-    if rng.below(5) == 0 { way.push((side[who].0 * 100 + 50, side[who].1 * 84 + 42)) }
+    if rng.below(5) == 0 { way.push(home) }
 
     // A press that never leaves its spot is a click.
-    spots = way.map(((x, y)) => (x.floor_div(100), y.floor_div(84)))
+    spots = way.map(((x, y)) => (x.floor_div(100) + 1, y.floor_div(84) + 1))
     if spots.all(it => it == side[who]) { way.insert(0, (250, -140)) }
     for (x, y) in way { point_in_picture(tab, x, y) }
     tab.pointer_up()
@@ -93,7 +94,7 @@ test "whatever way a drag goes, it ends on the spot where it's let go, or change
     to = spots[spots.size - 1]
     if side.has(to) and to != side[who] {
       expect commentary(tab).ends_with("on one spot.")
-    } else if 0 <= to.0 < 5 and 0 <= to.1 < 4 {
+    } else if 1 <= to.0 <= 5 and 1 <= to.1 <= 4 {
       side[who] = to
     }
 
@@ -105,14 +106,13 @@ test "whatever way a drag goes, it ends on the spot where it's let go, or change
 
 // Presses a point that's given from the middle of a spot.
 fn press(tab: BrowserTab, column: Int, row: Int, offset: (Int, Int), by_finger: Bool = false) {
-  (x, y) = (column * 100 - 50 + offset.0, row * 84 - 42 + offset.1)
+  (across, down) = middle_of(column, row)
+  (x, y) = (across + offset.0, down + offset.1)
   if by_finger {
     tab.finger_down(css(".stage"), F64(x), F64(y))
     tab.finger_up()
   } else {
-    point_in_picture(tab, x, y)
-    tab.pointer_down()
-    tab.pointer_up()
+    click_at(tab, css(".stage"), F64(x), F64(y))
   }
 }
 
@@ -125,14 +125,14 @@ test "a hat belongs to its dancer, even above the green" {
   tab = setting_out("Bonny Green Garters")
   tab.click("Turn")
   press(tab, 3, 2, hat, by_finger)
-  expect dancers(tab) == "0,3> 2,1v 1,0v 5,2< 2,0v 3,3^"
+  expect dancers(tab) == "1,4> 3,2v 2,1v 6,3< 3,1v 4,4^"
   press(tab, 2, 1, (0, -60), by_finger)
-  expect dancers(tab) == "0,3> 2,1v 1,0< 5,2< 2,0v 3,3^"
+  expect dancers(tab) == "1,4> 3,2v 2,1< 6,3< 3,1v 4,4^"
   point_in_picture(tab, 250, 126 + hat.1)
   tab.pointer_down()
   point_in_picture(tab, 350, 210)
   tab.pointer_up()
-  expect dancers(tab) == "0,3> 3,2v 1,0< 5,2< 2,0v 3,3^"
+  expect dancers(tab) == "1,4> 4,3v 2,1< 6,3< 3,1v 4,4^"
 }
 
 test "a sheep is placed by the spot behind a crown, and Remove takes the crown's maypole" {
@@ -257,7 +257,7 @@ test "a dancer who is dragged by the hat to their own spot isn't turned" {
   tab.pointer_down()
   point_in_picture(tab, 150, 210)
   tab.pointer_up()
-  expect dancers(tab) == "0,3> 2,0v 1,2v"
+  expect dancers(tab) == "1,4> 3,1v 2,3v"
 }
 
 test "the spot that lights up under the mouse is the one that a press would act on" {
@@ -274,7 +274,7 @@ test "a click with no pointer, as a screen reader makes, presses its spot" {
   tab = setting_out()
   tab.click("Turn")
   tab.fire_event(spot(1, 4), "click")
-  expect dancers(tab) == "0,3v 2,0v 1,2v"
+  expect dancers(tab) == "1,4v 3,1v 2,3v"
 }
 
 test "only a dancer can be dragged, and only by the mouse's left button" {

@@ -40,7 +40,7 @@ test "the best finish is kept through a reload, and a worse one doesn't replace 
 test "the page comes back to the piece that was chosen last" {
   tab = open_at("Bean Setting")
   tab.reload()
-  expect tab.is_visible("Dance 4 of 12") and dancers(tab) == "3,1v 4,2v 1,0>"
+  expect tab.is_visible("Dance 4 of 12") and dancers(tab) == "4,2v 5,3v 2,1>"
   expect tab.count(css(".obstacle")) == 2
   for place in ["150 126", "350 210"] {
     expect tab.count(css(".obstacle[transform='translate({place})']")) == 1
@@ -62,10 +62,10 @@ test "moving on stops the performance, and the best can be watched later" {
   wait(4s)
   tab.click("Next dance")
   wait(10s)
-  expect dancers(tab) == "3,2^ 4,0< 1,0v"
+  expect dancers(tab) == "4,3^ 5,1< 2,1v"
   choose(tab, "Watch your best Shepherd’s Hey")
   wait(1500ms)
-  expect dancers(tab) == "1,3> 2,0v 1,2v" and tab.is_visible("Beat 1 of 4")
+  expect dancers(tab) == "2,4> 3,1v 2,3v" and tab.is_visible("Beat 1 of 4")
 }
 
 test "two tabs each keep their own dance, and share their rosettes" {

@@ -17,19 +17,19 @@ fn steps_to_rhyz() -> List<Text> {
 test "a dance is set out, called, kept and played" {
   set_time_limit(120s)
   tab = setting_out()
-  expect dancers(tab) == "0,3> 2,0v 1,2v" and tab.count(css(".mark")) == 0
+  expect dancers(tab) == "1,4> 3,1v 2,3v" and tab.count(css(".mark")) == 0
   for target in steps_to_rhyz() + ["Move", spot(4, 1), spot(2, 2)] { tab.click(target) }
   expect commentary(tab) == "That would put Ben and a sheep on one spot."
   tab.click("3 wide")
   expect commentary(tab) == "That would leave Ben off the green."
-  expect dancers(tab) == "0,2> 3,0v 0,0>" and tab.count(css(".spot")) == 12
+  expect dancers(tab) == "1,3> 4,1v 1,1>" and tab.count(css(".spot")) == 12
   expect tab.attribute("4 wide", "aria-pressed") == "true"
 
   tab.click("Call the steps")
   call_out(tab, "HLHRHL")
   keep_as(tab, "Rhyz & <Co> #1 é")
   expect title(tab) == "Rhyz & <Co> #1 é" and tally(tab) == "0 calls, par 5"
-  expect marks(tab) == "2,2^ 3,2v 1,0^"
+  expect marks(tab) == "3,3^ 4,3v 2,1^"
   expect copied_link(tab, "Copy puzzle link") == link_to(rhyz)
   tab.click("Dances")
   expect tab.count(css(".rosette")) == 0
@@ -56,7 +56,7 @@ test "a dance can be made by a finger, on a phone" {
   tab.visit("/")
   for target in ["Dances", "Make a dance"] { tab.tap(target) }
   for target in steps_to_rhyz() { tab.tap(target) }
-  expect dancers(tab) == "0,2> 3,0v 0,0>" and not tab.overflows_horizontally(css("html"))
+  expect dancers(tab) == "1,3> 4,1v 1,1>" and not tab.overflows_horizontally(css("html"))
   for target in ["Call the steps", "Hop"] { tab.tap(target) }
   tab.type("Title", "W".repeat(40))
   expect not tab.overflows_horizontally(css("html"))
@@ -75,7 +75,7 @@ test "the keyboard sets out a green, and its arrows and letters call nothing" {
     tab.press(key)
   }
 
-  expect dancers(tab) == "0,3> 2,1v 1,2v" and tally(tab) == "0 calls, 9 at most"
+  expect dancers(tab) == "1,4> 3,2v 2,3v" and tally(tab) == "0 calls, 9 at most"
   press_all(tab, "tab tab enter shift+tab shift+tab down enter")
   expect tab.is_focused("Column 1, row 4: Ada, facing south")
 }
@@ -89,7 +89,7 @@ test "the mouse can drag a dancer, but not onto another" {
     tab.pointer_up()
   }
 
-  expect dancers(tab) == "4,1> 2,0v 1,2v"
+  expect dancers(tab) == "5,2> 3,1v 2,3v"
   expect commentary(tab) == "That would put Ben and Old Col on one spot."
 }
 
@@ -103,13 +103,13 @@ test "dancers join with their usual lags, and obstacles come and go" {
   expect commentary(tab) == "That would put a sheep and a barrel on one spot."
   tab.reload()
   expect name_tags(tab) == ["A", "B −1", "C −3", "D", "E −1", "F −2"]
-  expect dancers(tab) == "3,1v 4,2v 1,0> 0,0v 2,0v 3,0v"
+  expect dancers(tab) == "4,2v 5,3v 2,1> 1,1v 3,1v 4,1v"
   expect [spot(2, 2), spot(1, 4), spot(4, 3)].map(it => tab.name_of(it))
     == ["Column 2, row 2: maypole", "Column 1, row 4: barrel", "Column 4, row 3: sheep"]
 
   // Fay is picked up, and then leaves the side.
   for target in [spot(4, 1), "4 dancers", spot(5, 1)] { tab.click(target) }
-  expect dancers(tab) == "3,1v 4,2v 1,0> 0,0v"
+  expect dancers(tab) == "4,2v 5,3v 2,1> 1,1v"
 }
 
 test "changing the green keeps the calls, with their redo, and dances them afresh" {
@@ -117,14 +117,14 @@ test "changing the green keeps the calls, with their redo, and dances them afres
   tab.click("Call the steps")
   call_out(tab, "HHH")
   tab.press("z")
-  expect dancers(tab) == "2,3> 2,1v 1,2v"
+  expect dancers(tab) == "3,4> 3,2v 2,3v"
   for target in ["Change the green", "Barrel", spot(3, 4)] { tab.click(target) }
-  expect dancers(tab) == "0,3> 2,0v 1,2v"
+  expect dancers(tab) == "1,4> 3,1v 2,3v"
   tab.press("z")
   tab.click("Call the steps")
-  expect dancers(tab) == "1,3> 2,1v 1,2v" and tally(tab) == "2 calls, 9 at most"
+  expect dancers(tab) == "2,4> 3,2v 2,3v" and tally(tab) == "2 calls, 9 at most"
   tab.press("y")
-  expect dancers(tab) == "1,3> 2,2v 1,2v"
+  expect dancers(tab) == "2,4> 3,3v 2,3v"
 }
 
 test "the maker survives being used at random" {

@@ -42,11 +42,11 @@ test "a friend's shorter dance doesn't replace the player's own best" {
 test "a friend's dance waits to be watched, and earns no rosette" {
   tab = open_muted("/?dance=country-gardens&calls=HLHL")
   wait(10s)
-  expect tab.is_visible("A friend danced this in 4 calls") and dancers(tab) == "3,2^ 4,0< 1,0v"
+  expect tab.is_visible("A friend danced this in 4 calls") and dancers(tab) == "4,3^ 5,1< 2,1v"
   expect tab.count(css("[data-beat]")) == 0
   tab.click("Watch")
   wait(10s)
-  expect dancers(tab) == "2,1v 3,1v 1,1v" and tab.count(css("[data-beat]")) == 4
+  expect dancers(tab) == "3,2v 4,2v 2,2v" and tab.count(css("[data-beat]")) == 4
   tab.click("Dances")
   expect tab.is_visible("0 of 12 danced")
 }

@@ -27,9 +27,9 @@ test "a longer dance is told how far over par it is" {
 test "the whole dance is then performed, a beat at a time" {
   tab = finish_first_dance()
   wait(2s)
-  expect dancers(tab) == "0,3> 2,0v 1,2v" and tab.is_visible("Beat 0 of 4")
+  expect dancers(tab) == "1,4> 3,1v 2,3v" and tab.is_visible("Beat 0 of 4")
   wait(1200ms)
-  for expected in ["1,3> 2,0v 1,2v", "2,3> 2,1v 1,2v", "3,3> 2,2v 1,2v", "3,3v 2,3v 1,3v"] {
+  for expected in ["2,4> 3,1v 2,3v", "3,4> 3,2v 2,3v", "4,4> 3,3v 2,3v", "4,4v 3,4v 2,4v"] {
     expect dancers(tab) == expected
     wait(640ms)
   }
@@ -46,7 +46,7 @@ test "the performance can be paused, wound back and resumed" {
   wait(10s)
   expect tab.is_visible("Beat 1 of 4")
   tab.type("Beat", "2")
-  expect dancers(tab) == "2,3> 2,1v 1,2v" and ribbon(tab) == ["wait C", "hop", "hop B", "next A"]
+  expect dancers(tab) == "3,4> 3,2v 2,3v" and ribbon(tab) == ["wait C", "hop", "hop B", "next A"]
   tab.click("Watch")
   wait(100ms)
   expect tab.is_visible("Beat 3 of 4")
@@ -61,7 +61,7 @@ test "undoing at any point in the performance goes back to calling" {
   wait(each(100ms, 2s, 4s, 10s))
   tab.press("z")
   wait(10s)
-  expect dancers(tab) == "3,3> 2,2v 1,2v" and tab.is_visible("Hop")
+  expect dancers(tab) == "4,4> 3,3v 2,3v" and tab.is_visible("Hop")
   expect tab.count(css(".trail")) == 0 and tab.count(css(".preview")) == 0
 }
 
@@ -104,7 +104,7 @@ test "a second click on the last call doesn't land on Next dance" {
   wait(700ms)
   tab.click("Start again")
   wait(10s)
-  expect tally(tab) == "0 calls, par 4" and dancers(tab) == "0,3> 2,0v 1,2v"
+  expect tally(tab) == "0 calls, par 4" and dancers(tab) == "1,4> 3,1v 2,3v"
 }
 
 const twenty_calls = "L".repeat(16) + "HHHR"

@@ -86,7 +86,7 @@ pub fn remove_dance(tab: BrowserTab, name: Str, reply: Str = "Remove") {
   tab.click("Close")
 }
 
-// Spots are counted from 1 here, as a player counts them.
+// The top left spot is 1, 1.
 pub fn spot(column: Int, row: Int) -> Text { css("[aria-label^='Column {column}, row {row}:']") }
 
 pub fn setting_out(dance: Str = "Shepherd’s Hey") -> BrowserTab {

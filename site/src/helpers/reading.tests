@@ -23,16 +23,21 @@ pub fn your_dances(tab: BrowserTab) -> List<Text> {
   List.filled_by(titles.size, i => "{titles[i]}: {pars[i]}")
 }
 
-// Returns a drawn pose as its column, its row and an arrow, such as "2,0v".
+// The page's tests count columns and rows from 1 at the top left, as a player does. This is in the
+// picture's own units, in which a spot is 100 by 84 and the green begins at 0, 0.
+pub fn middle_of(column: Int, row: Int) -> (Int, Int) { (column * 100 - 50, row * 84 - 42) }
+
+// Returns a drawn pose as its column, its row and an arrow, such as "3,1v".
 fn drawn_pose(tab: BrowserTab, group: Str, pointer: Str) -> Text {
   place = tab.attribute(css(group), "transform") else ""
   turn = tab.attribute(css("{group} {pointer}"), "transform") else ""
   arrow = [("(0)", "^"), ("(90)", ">"), ("(180)", "v"), ("(270)", "<")].first_where(
     ((angle, _)) => turn.contains("rotate{angle}")
   )
-  for x in 0..6 {
-    for y in 0..5 {
-      if place == "translate({x * 100 + 50} {y * 84 + 42})" { return "{x},{y}{arrow?.1 else "?"}" }
+  for column in 1..=6 {
+    for row in 1..=5 {
+      (x, y) = middle_of(column, row)
+      if place == "translate({x} {y})" { return "{column},{row}{arrow?.1 else "?"}" }
     }
   }
 
