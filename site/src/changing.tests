@@ -144,27 +144,6 @@ test "after an offer that the mouse opened, the arrow keys still call" {
   expect letters_called(tab)[1..] == "LLR"
 }
 
-test "a hint outlasts an offer, but not a change" {
-  tab = open_muted()
-  call_out(tab, "HH")
-  tab.click("Hint")
-  change(tab, 1, "Hop")
-  expect commentary(tab) == "Try “Hop”. It leads to a finish on call 4."
-  change(tab, 1, "Turn left")
-  expect tab.count(css(".hint")) == 0
-}
-
-test "a hint counts a change as one step to undo" {
-  tab = open_muted()
-  call_out(tab, "HLHH")
-  change(tab, 2, "Hop")
-  tab.click("Hint")
-  expect commentary(tab) == "Undo 4 steps to get back on course for par."
-  for _ in 0..4 { tab.click("Undo") }
-  tab.click("Hint")
-  expect commentary(tab) == "Try “Hop”. It leads to a finish on call 4."
-}
-
 test "wait and next can't be changed" {
   tab = open_muted()
   call_out(tab, "H")

@@ -1,10 +1,45 @@
-// Whatever a hint says to do, the player can do it.
+// What a hint says, and that the player can always do it.
 import random
-import test_tabs { BrowserTab }
+import test_tabs { BrowserTab, css }
 import ./helpers/acting { call_out, change, open_muted, press_all }
 import ./helpers/reading { commentary, tally }
 
 with test_tabs
+
+test "a hint makes no call, and lasts until the dance changes" {
+  tab = open_muted()
+  tab.click("Hint")
+  expect commentary(tab) == "Try “Hop”. It leads to a finish on call 4."
+  expect tally(tab) == "0 calls, par 4"
+  call_out(tab, "H")
+  expect commentary(tab) == "Ben and Old Col wait. Ada hops."
+  call_out(tab, "HHH")
+  tab.press("h")
+  expect commentary(tab) == "Undo 1 call to get back on course for par."
+  tab.click("Undo")
+  expect commentary(tab) == "Old Col waits. Ada and Ben hop."
+}
+
+test "a hint outlasts an offer, but not a change" {
+  tab = open_muted()
+  call_out(tab, "HH")
+  tab.click("Hint")
+  change(tab, 1, "Hop")
+  expect commentary(tab) == "Try “Hop”. It leads to a finish on call 4."
+  change(tab, 1, "Turn left")
+  expect tab.count(css(".hint")) == 0
+}
+
+test "a hint counts a change as one step to undo" {
+  tab = open_muted()
+  call_out(tab, "HLHH")
+  change(tab, 2, "Hop")
+  tab.click("Hint")
+  expect commentary(tab) == "Undo 4 steps to get back on course for par."
+  for _ in 0..4 { tab.click("Undo") }
+  tab.click("Hint")
+  expect commentary(tab) == "Try “Hop”. It leads to a finish on call 4."
+}
 
 // Returns a tab that has come back to these calls, which is far quicker than making them all.
 fn resumed(letters: Str) -> BrowserTab {

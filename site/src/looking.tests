@@ -1,3 +1,4 @@
+// Previewing a call, by the mouse, a finger and the keyboard.
 import random
 import test_tabs { BrowserTab, css, wait }
 import ./helpers/acting { call_out, open_muted, open_on_phone, press_all }
@@ -22,6 +23,39 @@ fn tab_to_hop(tab: BrowserTab) {
   if tab.count(css(".ribbon .called")) > 0 { tab.press("tab") }
   tab.press("tab")
   expect tab.is_focused("Hop")
+}
+
+test "resting on a call previews it for everyone, and makes no call" {
+  tab = open_muted()
+  call_out(tab, "LHR")
+  tab.hover("Hop")
+  expect ["bumps", "turns_right", "turns_left"].all(
+    kind => tab.count(css(".preview[data-motion={kind}]")) == 1
+  )
+  expect tab.attribute(css(".preview[data-motion=bumps]"), "transform")
+    == "translate(50 210) scale(1 0.8) rotate(90)"
+  expect tally(tab) == "3 calls, par 4"
+  tab.hover("Undo")
+  expect tab.count(css(".preview")) == 0
+}
+
+test "a hop back against the edge is previewed behind the dancer" {
+  tab = open_muted()
+  tab.hover("Hop back")
+  expect tab.attribute(css(".preview[data-motion=hops_in_place]"), "transform")
+    == "translate(50 294) scale(1 0.8) rotate(270)"
+}
+
+test "a preview doesn't outlast the buttons, however the dance is finished" {
+  tab = open_muted()
+  call_out(tab, "HHHR")
+  tab.press("z")
+  tab.hover("Hop")
+  expect tab.count(css(".preview")) == 3
+  tab.press(each("right", "y"))
+  wait(1s)
+  tab.click("Next dance")
+  expect tab.count(css(".preview")) == 0
 }
 
 test "Shift with an arrow previews its call, and makes none whichever is let go first" {

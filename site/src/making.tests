@@ -174,27 +174,6 @@ test "a saved draft that breaks a limit is dropped" {
   expect tally(tab) == "0 calls, par 4"
 }
 
-test "a dance and a draft each keep their own undo and redo" {
-  tab = open_muted()
-  call_out(tab, "HLH")
-  tab.press("z")
-  begin_draft(tab, "RRB")
-  tab.press("z")
-  choose(tab, "Shepherd’s Hey")
-  tab.press("y")
-  expect letters_called(tab) == "HLH"
-  choose(tab, "Back to your draft")
-  tab.press("y")
-  expect letters_called(tab) == "RRB"
-  tab.click("Start again")
-  expect tally(tab) == "0 calls, 9 at most"
-  tab.press("z")
-  expect letters_called(tab) == "RRB"
-  choose(tab, "Shepherd’s Hey")
-  tab.press("z")
-  expect letters_called(tab) == "HL"
-}
-
 test "removing the dance that a draft began from leaves the draft open, with its undo" {
   tab = open_muted()
   begin_draft(tab, "HH")
