@@ -1,9 +1,13 @@
 // Making calls, and what the page shows of each beat.
 import test_tabs { css }
-import ./helpers/acting { call_out, open_muted }
+import ./helpers/acting { call_out, open_at, open_muted }
+import ./helpers/comparing { check_calling, drawn }
 import ./helpers/reading {
-  commentary, dancers, name_tags, ribbon, roster, tally, thought, thoughts,
+  commentary, dancers, marks, name_tags, ribbon, roster, tally, thought, thoughts,
 }
+import ./rules/answers { shortest }
+import ./rules/model { model_of, place_of }
+import ./rules/programme
 
 with test_tabs
 
@@ -89,4 +93,18 @@ test "a dancer is drawn facing their way, and is animated along the way that the
   expect tab.attribute(css("[data-who=ben] [data-facing]"), "data-facing") == "south"
   style = tab.attribute(css(".performer.hops[data-who=ada]"), "style") else ""
   expect style.contains("--dx: 100px") and style.contains("--dy: 0px")
+}
+
+test "each piece is shown as the model dances it, from the first call to the formation" {
+  index = each(0..shortest.size)
+  piece = programme.pieces[index]
+  tab = open_at(piece.title)
+  expect marks(tab) == piece.figure.marks.map(mark => drawn(place_of(mark))).join(" ")
+  var plain = model_of(piece.figure, "")
+  check_calling(tab, plain)
+  for letter in shortest[index].chars {
+    call_out(tab, "{letter}")
+    plain = plain.after("{letter}")
+    check_calling(tab, plain)
+  }
 }

@@ -1,12 +1,17 @@
 // Changing an earlier call on the ribbon.
+import random
 import test_tabs { BrowserTab, css, role, wait }
 import ./helpers/acting {
   begin_draft, call_out, change, choose, click_at, keep_as, numbered, offered, open_at, open_muted,
   open_on_phone, press_all, remove_dance,
 }
+import ./helpers/comparing { check_calling, names_for }
 import ./helpers/reading {
   commentary, dancers, letters_called, line, marks, name_tags, preview, tally,
 }
+import ./rules/answers { shortest }
+import ./rules/model { model_of }
+import ./rules/programme
 
 with test_tabs
 
@@ -56,6 +61,30 @@ test "a change that reaches the formation is a finish, and drops the later calls
   expect letters_called(tab) == "HLHRLL"
   tab.click("Dances")
   expect tab.is_visible("Par 4 · best 4")
+}
+
+test "a change shows what its calls give from the start, and one Undo gives back the old ones" {
+  set_time_limit(120s)
+  index = each(0, 3, 7, 11)
+  piece = programme.pieces[index]
+  tab = open_at(piece.title)
+  var rng = random.new(index)
+  var plain = model_of(piece.figure, shortest[index][1..] + "LH")
+  call_out(tab, plain.letters)
+  for _ in 0..6 {
+    at = rng.below(plain.letters.size)
+    others = ["H", "B", "L", "R"].filter(other => other != plain.letters[at..at + 1])
+    letter = others[rng.below(3)]
+    changed = model_of(piece.figure, "{plain.letters[..at]}{letter}{plain.letters[at + 1..]}")
+    change(tab, at + 1, names_for(letter).1)
+    check_calling(tab, changed)
+    tab.press("z")
+    check_calling(tab, plain)
+    if changed.is_over() { continue }
+    tab.press("y")
+    check_calling(tab, changed)
+    plain = changed
+  }
 }
 
 test "only a change to another call clears what could be redone" {

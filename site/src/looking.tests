@@ -1,9 +1,13 @@
 // Previewing a call, by the mouse, a finger and the keyboard.
 import random
 import test_tabs { BrowserTab, css, wait }
-import ./helpers/acting { call_out, open_muted, open_on_phone, press_all }
-import ./helpers/reading { all_saved, preview, roster, tally }
+import ./helpers/acting { call_out, open_at, open_muted, open_on_phone, press_all }
+import ./helpers/comparing { degrees, names_for }
+import ./helpers/reading { all_saved, arrow, preview, roster, tally }
 import ./rules/calls { Call }
+import ./rules/cast
+import ./rules/model { Walker, model_of }
+import ./rules/programme
 
 with test_tabs
 
@@ -44,6 +48,42 @@ test "a hop back against the edge is previewed behind the dancer" {
   tab.hover("Hop back")
   expect tab.attribute(css(".preview[data-motion=hops_in_place]"), "transform")
     == "translate(50 294) scale(1 0.8) rotate(270)"
+}
+
+fn motion_of(from: Walker, to: Walker) -> Str {
+  match to.did {
+    "-" => "waits"
+    "L" => "turns_left"
+    "R" => "turns_right"
+    _ if to.has_bumped => "bumps"
+    _ if to.place == from.place => "hops_in_place"
+    "H" => "hops"
+    else => "hops_back"
+  }
+}
+
+test "each dancer's preview is the step that they would take" {
+  set_time_limit(120s)
+  (index, letters) = each((0, ""), (0, "LHR"), (0, "LLBLLLLRLRRH"), (7, "HHLH"), (11, "HLRHLL"))
+  piece = programme.pieces[index]
+  tab = open_at(piece.title)
+  call_out(tab, letters)
+  plain = model_of(piece.figure, letters)
+  for letter in ["H", "B", "L", "R"] {
+    tab.hover(names_for(letter).1)
+    expect tab.count(css(".preview")) == plain.side.size
+    for i, walker in plain.side {
+      preview =
+        ".preview[transform^='translate({walker.place.x * 100 + 50} {walker.place.y * 84 + 42})']"
+      next = plain.after(letter).side[i]
+      expect tab.attribute(css(preview), "data-motion") == motion_of(walker, next)
+      if next.place != walker.place {
+        expect arrow(tab, "{preview} [stroke='{cast.member(i).color}']") == names_for(next.did).0
+        expect tab.attribute(css(preview), "transform") is some(turn)
+          and turn.ends_with("rotate({degrees(walker.place)})")
+      }
+    }
+  }
 }
 
 test "a preview doesn't outlast the buttons, however the dance is finished" {

@@ -1,7 +1,10 @@
 // The marks of the closing formation, and who is on theirs.
 import test_tabs { css, role }
-import ./helpers/acting { call_out, open_muted }
-import ./helpers/reading { dancers }
+import ./helpers/acting { call_out, open_at, open_muted }
+import ./helpers/comparing { degrees, initials }
+import ./helpers/reading { arrow, dancers, names }
+import ./rules/model { place_of }
+import ./rules/programme
 
 with test_tabs
 
@@ -40,4 +43,21 @@ test "on a phone, the tag of a mark that's stood on is in front of the dancer, a
   expect tab.count(css(".performer ~ {tag}")) == 1 and tab.count(css("{tag} ~ .performer")) == 0
   expect tab.bounding_box(css("{tag} text")).height >= 14.0
   expect tab.bounding_box(css("{tag} path")).height >= 10.0
+}
+
+test "each line of the roster, and each mark, says whose it is" {
+  piece = programme.pieces[11]
+  tab = open_at(piece.title)
+  for i, mark in piece.figure.marks {
+    label = ":is(.mark, .mark-tag)[data-who={names[i]}] .label"
+    expect tab.texts(css(label)) == [initials[i]]
+    expect tab.attribute(css("{label} path"), "transform") is some(turn)
+      and turn.ends_with("rotate({degrees(place_of(mark))})")
+  }
+
+  call_out(tab, "HLR")
+  expect tab.texts(css(".roster li strong")) == ["Ada", "Ben", "Old Col", "Dot", "Eli", "Fay"]
+  expect tab.texts(css(".roster .token")) == initials
+  expect [2, 3, 6].map(row => arrow(tab, ".roster li:nth-child({row}) [data-call]"))
+    == ["right", "hop", "left"]
 }

@@ -1,6 +1,9 @@
 import test_tabs { BrowserTab, becomes_true, css, role, wait }
 import ./helpers/acting { call_out, open_at, open_muted }
-import ./helpers/reading { dancers, line, name_tags, ribbon, tally }
+import ./helpers/comparing { check_scene, names_for }
+import ./helpers/reading { dancers, line, name_tags, names, ribbon, tally }
+import ./rules/model { Walker, model_of }
+import ./rules/programme
 
 with test_tabs
 
@@ -85,6 +88,28 @@ test "the score shows the hop that a bump repeats" {
   expect line(tab, "ada") == "hop hop right hop left"
   expect line(tab, "ben") == "- hop hop right hop"
   expect line(tab, "col") == "- - - hop! hop"
+}
+
+fn scored(walker: Walker) -> Text {
+  note = if walker.did == "-" { "-" } else { names_for(walker.did).0 }
+  note + (if walker.has_bumped { "!" } else { "" }) + (if walker.has_clashed { "*" } else { "" })
+}
+
+test "each beat of a performance, and its score, are those that were danced" {
+  set_time_limit(120s)
+  (index, letters) = each((0, "LLBLLLLRLRRHHR"), (7, "HHLHHL"), (11, "HLRHLLLHR"))
+  piece = programme.pieces[index]
+  tab = open_at(piece.title)
+  call_out(tab, letters)
+  beats = List.filled_by(letters.size + 1, beat => model_of(piece.figure, letters[..beat]))
+  for beat, plain in beats {
+    tab.type("Beat", "{beat}")
+    check_scene(tab, plain)
+  }
+
+  for i, name in names[..piece.figure.start.size] {
+    expect line(tab, name) == beats[1..].map(plain => scored(plain.side[i])).join(" ")
+  }
 }
 
 // Old Col hops back into Ada six times, and then takes up the calls where he left off.
