@@ -1,12 +1,12 @@
 // Dances that come in links join the player's own, and change nothing else.
 import test_tabs { BrowserTab, css, role, wait }
-import ./helpers/acting { SlowDevice, call_out, choose, copied_link, follow, link_to, open_muted }
+import ./helpers/acting {
+  begin_draft, call_out, choose, copied_link, follow, keep_as, link_to, open_muted,
+}
 import ./helpers/reading {
   all_saved, commentary, dancers, marks, ribbon, tally, title, toasts, your_dances,
 }
 import ./rules/answers { hey, made, rhyz }
-import ./rules/green { Obstacle, Spot }
-import ./rules/puzzle { Puzzle }
 
 with test_tabs
 
@@ -90,47 +90,6 @@ test "Next dance follows the order of the player's dances, and ends with them" {
   expect tab.is_visible("Your rosettes") and not tab.is_visible("Next dance")
 }
 
-fn bad_links() -> List<(Text, Text)> {
-  var on_sheep = copy rhyz, wide = copy rhyz, shut_in = copy rhyz
-  on_sheep.start.poses[1].spot = Spot { x: 1, y: 1 }
-  wide.start.green.width = 7
-  for spot in [Spot { x: 0, y: 1 }, Spot { x: 1, y: 2 }] {
-    shut_in.start.green.obstacles.push(Obstacle { spot, prop: :barrel })
-  }
-
-  against_rules = "That link’s dance breaks the rules for making one."
-  damaged = "That link is damaged. Ask for it to be sent again."
-  [
-    (link_to(on_sheep), against_rules),
-    (link_to(wide), against_rules),
-    (link_to(shut_in), "That dance can’t be finished in 1 to 9 calls."),
-    ("{link_to(rhyz)}&calls=HLH", "That link doesn’t hold a finished dance."),
-    ("{link_to(rhyz)}&calls=", "That link doesn’t hold a finished dance."),
-    (link_to(Puzzle { ..rhyz, title: "x".repeat(41) }), against_rules),
-    (link_to(Puzzle { ..rhyz, title: " " }), against_rules),
-    (link_to(Puzzle { ..rhyz, marks: rhyz.start.poses }), against_rules),
-    (link_to(rhyz)[..90], damaged),
-    ("/?puzzle=", damaged),
-  ]
-}
-
-test "a bad link is refused with a sentence, and changes nothing" {
-  set_time_limit(120s)
-  tab = open_muted()
-  follow(tab, link_to(made("Mine", hey, "HH")))
-  call_out(tab, "HH")
-  tab.press("r")
-  call_out(tab, "L")
-  before = all_saved(tab)
-  for (address, reason) in bad_links() {
-    follow(tab, address)
-    expect toasts(tab) == reason and all_saved(tab) == before
-    expect title(tab) == "Mine" and tally(tab) == "1 call, par 2"
-  }
-
-  expect your_dances(tab) == ["Mine: Par 2 · best 2"]
-}
-
 test "tabs that are sent dances at the same time keep them all, and each just once" {
   tabs = [open_muted(), open_muted(), open_muted()]
   for i, sent in [rhyz, made("Mine", hey, "HH"), rhyz] { tabs[i].visit(link_to(sent)) }
@@ -150,6 +109,12 @@ test "one call is told in the singular" {
   call_out(tab, "H")
   expect tab.is_visible("Danced in 1 call")
   expect tab.is_visible("Your 1 call is as many as your friend’s 1.")
+}
+
+data SlowDevice {}
+
+SlowDevice is Pace {
+  fn delay(self) -> Duration { 3s }
 }
 
 test "a slow par says that it's working, and can be cancelled" with Pace = SlowDevice {} {
@@ -176,4 +141,14 @@ test "a slow par says that it's working, and can be cancelled" with Pace = SlowD
   } else {
     expect tally(tab) == "2 calls, par 4" and all_saved(tab) == before
   }
+}
+
+test "cancelling a slow par leaves the draft, and adds nothing" with Pace = SlowDevice {} {
+  tab = open_muted()
+  begin_draft(tab, "HL")
+  keep_as(tab, "Mine")
+  wait(1s)
+  tab.click("Cancel")
+  wait(5s)
+  expect tally(tab) == "2 calls, 9 at most" and your_dances(tab) == []
 }

@@ -1,23 +1,14 @@
 // A dance that's half called is the player's work, and only they may take its calls away.
 import random
-import test_tabs { BrowserTab, css, wait }
-import ./helpers/acting { call_out, choose, open_at, open_muted }
-import ./helpers/reading { dancers, letters_called, tally, title }
+import test_tabs { BrowserTab, wait }
+import ./helpers/acting { call_out, choose, halfway_to_gold, open_muted }
+import ./helpers/reading { dancers, letters_called, tally }
 import ./rules/answers { called, shortest }
 import ./rules/calls { Call }
 import ./rules/model { model_of }
 import ./rules/programme
 
 with test_tabs
-
-// Returns a tab whose player has a best of six calls, and is three calls into beating it.
-fn halfway_to_gold() -> BrowserTab {
-  tab = open_muted()
-  call_out(tab, "LRHHHR")
-  tab.press("r")
-  call_out(tab, "HHH")
-  tab
-}
 
 test "a half-called dance is still there after a look at the best, another dance or a link" {
   tab = halfway_to_gold()
@@ -31,16 +22,6 @@ test "a half-called dance is still there after a look at the best, another dance
   wait(10s)
   choose(tab, "Shepherd’s Hey")
   expect tally(tab) == "3 calls, par 4" and dancers(tab) == "4,4> 3,3v 2,3v"
-}
-
-test "a dance that's started from watching its best is the one that a reload comes back to" {
-  tab = halfway_to_gold()
-  choose(tab, "Trunkles")
-  choose(tab, "Watch your best Shepherd’s Hey")
-  tab.press("r")
-  call_out(tab, "H")
-  tab.reload()
-  expect tab.is_visible("Dance 1 of 12") and tally(tab) == "1 call, par 4"
 }
 
 // With only two pieces, the player often comes back to one that they left.
@@ -190,30 +171,4 @@ test "a saved attempt that can't be read starts afresh" {
   call_out(tab, "H")
   tab.reload()
   expect tally(tab) == "1 call, par 4"
-}
-
-test "a reload shows this tab's dance, and a new tab the one that was chosen last" {
-  tab = open_muted("/?dance=trunkles&calls=HHLHHL")
-  tab.reload()
-  expect title(tab) == "Trunkles"
-  tab.click("Watch your friend’s dance")
-  tab.click("Watch")
-  wait(10s)
-  expect tab.is_visible("Beat 6 of 6") and tab.count(css(".rosette")) == 0
-  tab.click("Dances")
-  expect tab.is_visible("0 of 12 danced")
-  tab.click("Shepherd’s Hey")
-  call_out(tab, "HL")
-  choose(open_muted(), "Trunkles")
-  tab.reload()
-  expect title(tab) == "Shepherd’s Hey" and letters_called(tab) == "HL"
-  expect title(open_muted()) == "Trunkles"
-}
-
-test "a new tab opens at a friend's dance only once the player has tried it" {
-  tab = open_at("Bean Setting")
-  tab.visit("/?dance=trunkles&calls=HHLHHL")
-  expect title(open_muted()) == "Bean Setting"
-  tab.click("Try it yourself")
-  expect title(open_muted()) == "Trunkles"
 }

@@ -2,7 +2,7 @@
 import random
 import test_tabs { BrowserTab, css, role, wait }
 import ./helpers/acting { call_out, choose, open_muted }
-import ./helpers/reading { dancers, ribbon, tally }
+import ./helpers/reading { card, dancers, ribbon, tally }
 
 with test_tabs
 
@@ -16,6 +16,28 @@ fn trying(link: Str, letters: Str) -> BrowserTab {
   tab.click("Try it yourself")
   call_out(tab, letters)
   tab
+}
+
+test "a friend's dance waits to be watched, and earns no rosette" {
+  tab = open_muted("/?dance=country-gardens&calls=HLHL")
+  wait(10s)
+  expect tab.is_visible("A friend danced this in 4 calls") and dancers(tab) == "4,3^ 5,1< 2,1v"
+  expect tab.count(css("[data-beat]")) == 0
+  tab.click("Watch")
+  wait(10s)
+  expect dancers(tab) == "3,2v 4,2v 2,2v" and tab.count(css("[data-beat]")) == 4
+  tab.click("Dances")
+  expect tab.is_visible("0 of 12 danced")
+}
+
+test "a friend's shorter dance doesn't replace the player's own best" {
+  tab = open_muted()
+  call_out(tab, "LRHHHR")
+  tab.visit("/?dance=shepherds-hey&calls=HHHR")
+  tab.click("Watch")
+  wait(10s)
+  expect tab.is_visible("Beat 4 of 4")
+  expect card(tab, "shepherds-hey") == "Par 4 · best 6"
 }
 
 test "a friend's dance can be watched in the middle of trying it, and then beaten" {

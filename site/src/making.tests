@@ -1,12 +1,10 @@
 // Calling and keeping a dance of one's own.
 import test_tabs { BrowserTab, css, role, wait }
-import ./adding { Pace }
 import ./helpers/acting {
-  SlowDevice, answer, begin_draft, call_out, choose, follow, keep_as, link_to, open_at, open_muted,
-  press_all, remove_dance,
+  answer, begin_draft, call_out, choose, follow, keep_as, link_to, open_at, open_muted, press_all,
 }
 import ./helpers/reading {
-  commentary, dancers, letters_called, marks, preview, ribbon, tally, title, toasts, your_dances,
+  commentary, dancers, marks, preview, ribbon, tally, title, toasts, your_dances,
 }
 import ./rules/answers { rhyz }
 
@@ -143,16 +141,6 @@ test "a draft waits while the player is at another dance, and isn't replaced una
   expect not tab.is_visible("Back to your draft")
 }
 
-test "cancelling a slow par leaves the draft, and adds nothing" with Pace = SlowDevice {} {
-  tab = open_muted()
-  begin_draft(tab, "HL")
-  keep_as(tab, "Mine")
-  wait(1s)
-  tab.click("Cancel")
-  wait(5s)
-  expect tally(tab) == "2 calls, 9 at most" and your_dances(tab) == []
-}
-
 test "a draft stays if the browser has no room for its dance" {
   tab = open_muted()
   begin_draft(tab, "HL")
@@ -172,18 +160,4 @@ test "a saved draft that breaks a limit is dropped" {
   tab.store(:session, key, each("nonsense", text.replace(`"width":5`, `"width":1`)))
   tab.reload()
   expect tally(tab) == "0 calls, par 4"
-}
-
-test "removing the dance that a draft began from leaves the draft open, with its undo" {
-  tab = open_muted()
-  begin_draft(tab, "HH")
-  keep_as(tab, "Mine")
-  begin_draft(tab, "LH")
-  remove_dance(tab, "Mine")
-  expect title(tab) == "Call the steps" and letters_called(tab) == "LH"
-  tab.press("z")
-  expect letters_called(tab) == "L"
-  tab.click("Give up")
-  answer(tab, "Give up")
-  expect title(tab) == "Shepherd’s Hey"
 }

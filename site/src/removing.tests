@@ -1,7 +1,9 @@
 // Removing a dance forgets all about it, and nothing about any other.
 import test_tabs { BrowserTab, css, wait }
-import ./helpers/acting { call_out, choose, follow, link_to, open_muted, remove_dance }
-import ./helpers/reading { tally, title, your_dances }
+import ./helpers/acting {
+  answer, begin_draft, call_out, choose, follow, keep_as, link_to, open_muted, remove_dance,
+}
+import ./helpers/reading { letters_called, tally, title, your_dances }
 import ./rules/answers { hey, made }
 
 with test_tabs
@@ -51,6 +53,20 @@ test "removing a dance that isn't open leaves the open one, with its redo" {
   expect title(tab) == "Two" and tally(tab) == "1 call, par 2"
 }
 
+test "removing the dance that a draft began from leaves the draft open, with its undo" {
+  tab = open_muted()
+  begin_draft(tab, "HH")
+  keep_as(tab, "Mine")
+  begin_draft(tab, "LH")
+  remove_dance(tab, "Mine")
+  expect title(tab) == "Call the steps" and letters_called(tab) == "LH"
+  tab.press("z")
+  expect letters_called(tab) == "L"
+  tab.click("Give up")
+  answer(tab, "Give up")
+  expect title(tab) == "Shepherd’s Hey"
+}
+
 test "a dance that another tab removes closes here too, and comes back with nothing" {
   (tab, other) = (open_muted(), open_muted())
   for name in ["One", "Again"] {
@@ -63,15 +79,4 @@ test "a dance that another tab removes closes here too, and comes back with noth
   follow(tab, link_to(made("One", hey, "HH")))
   expect tally(tab) == "0 calls, par 2" and tab.count(css(".friend")) == 0
   expect your_dances(other) == ["One: Par 2"]
-}
-
-test "a reload shows a dance that was sent, or Shepherd's Hey once that has been removed" {
-  (tab, other) = (open_muted(), open_muted())
-  follow(tab, "{link_to(made("One", hey, "HH"))}&calls=HH")
-  choose(other, "Trunkles")
-  tab.reload()
-  expect title(tab) == "One" and tab.is_visible("Your friend took 2 calls.")
-  tab.store(:local, "dancers-a-beat-behind.own", none, is_heard: false)
-  tab.reload()
-  expect title(tab) == "Shepherd’s Hey"
 }

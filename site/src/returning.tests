@@ -1,13 +1,85 @@
-// Back and Forward bring a page out of the browser's cache, after another page of the same tab has
-// had the tab's storage. A test tab has no such cache, so here each page has a test tab of its own,
-// and they hand the storage over. test/back.py tries the real thing.
+// Which dance the page shows after a reload, in a new tab, and after Back or Forward.
 import random
-import test_tabs { BrowserTab }
-import ./helpers/acting { begin_draft, call_out, choose, follow, open_muted }
-import ./helpers/reading { letters_called, title }
+import test_tabs { BrowserTab, css, wait }
+import ./helpers/acting {
+  begin_draft, call_out, choose, follow, halfway_to_gold, link_to, open_at, open_muted,
+}
+import ./helpers/reading { dancers, letters_called, tally, title }
+import ./rules/answers { hey, made }
 
 with test_tabs
 
+test "the page comes back to the piece that was chosen last" {
+  tab = open_at("Bean Setting")
+  tab.reload()
+  expect tab.is_visible("Dance 4 of 12") and dancers(tab) == "4,2v 5,3v 2,1>"
+  expect tab.count(css(".obstacle")) == 2
+  for place in ["150 126", "350 210"] {
+    expect tab.count(css(".obstacle[transform='translate({place})']")) == 1
+  }
+}
+
+test "a reload shows this tab's dance, and a new tab the one that was chosen last" {
+  tab = open_muted("/?dance=trunkles&calls=HHLHHL")
+  tab.reload()
+  expect title(tab) == "Trunkles"
+  tab.click("Watch your friend’s dance")
+  tab.click("Watch")
+  wait(10s)
+  expect tab.is_visible("Beat 6 of 6") and tab.count(css(".rosette")) == 0
+  tab.click("Dances")
+  expect tab.is_visible("0 of 12 danced")
+  tab.click("Shepherd’s Hey")
+  call_out(tab, "HL")
+  choose(open_muted(), "Trunkles")
+  tab.reload()
+  expect title(tab) == "Shepherd’s Hey" and letters_called(tab) == "HL"
+  expect title(open_muted()) == "Trunkles"
+}
+
+test "a new tab opens at a friend's dance only once the player has tried it" {
+  tab = open_at("Bean Setting")
+  tab.visit("/?dance=trunkles&calls=HHLHHL")
+  expect title(open_muted()) == "Bean Setting"
+  tab.click("Try it yourself")
+  expect title(open_muted()) == "Trunkles"
+}
+
+test "a dance that's started from watching its best is the one that a reload comes back to" {
+  tab = halfway_to_gold()
+  choose(tab, "Trunkles")
+  choose(tab, "Watch your best Shepherd’s Hey")
+  tab.press("r")
+  call_out(tab, "H")
+  tab.reload()
+  expect tab.is_visible("Dance 1 of 12") and tally(tab) == "1 call, par 4"
+}
+
+test "trying a friend's dance starts it afresh, and a reload stays with the player" {
+  tab = open_muted("/?dance=country-gardens&calls=HLHL")
+  tab.click("Try it yourself")
+  expect tally(tab) == "0 calls, par 4" and tab.is_disabled("Undo")
+  call_out(tab, "HLHL")
+  wait(1s)
+  tab.click("Next dance")
+  tab.reload()
+  expect tab.is_visible("Dance 3 of 12")
+}
+
+test "a reload shows a dance that was sent, or Shepherd's Hey once that has been removed" {
+  (tab, other) = (open_muted(), open_muted())
+  follow(tab, "{link_to(made("One", hey, "HH"))}&calls=HH")
+  choose(other, "Trunkles")
+  tab.reload()
+  expect title(tab) == "One" and tab.is_visible("Your friend took 2 calls.")
+  tab.store(:local, "dancers-a-beat-behind.own", none, is_heard: false)
+  tab.reload()
+  expect title(tab) == "Shepherd’s Hey"
+}
+
+// Back and Forward bring a page out of the browser's cache, after another page of the same tab has
+// had the tab's storage. A test tab has no such cache, so here each page has a test tab of its own,
+// and they hand the storage over. test/back.py tries the real thing.
 table Place | title: Str {
   hey       | "Shepherd’s Hey"
   gardens   | "Country Gardens"

@@ -1,5 +1,5 @@
 import test_tabs { css, wait }
-import ./helpers/acting { call_out, choose, open_at, open_muted }
+import ./helpers/acting { call_out, choose, open_muted }
 import ./helpers/reading { card, dancers, marks, tally }
 import ./rules/answers { shortest }
 
@@ -34,16 +34,6 @@ test "the best finish is kept through a reload, and a worse one doesn't replace 
     tab.click("Dances")
     expect tab.attribute(css(".prize svg"), "aria-label") == "{prize} rosette"
     tab.click("Close")
-  }
-}
-
-test "the page comes back to the piece that was chosen last" {
-  tab = open_at("Bean Setting")
-  tab.reload()
-  expect tab.is_visible("Dance 4 of 12") and dancers(tab) == "4,2v 5,3v 2,1>"
-  expect tab.count(css(".obstacle")) == 2
-  for place in ["150 126", "350 210"] {
-    expect tab.count(css(".obstacle[transform='translate({place})']")) == 1
   }
 }
 

@@ -1,6 +1,5 @@
 // Helpers that do to the page what a player does.
 import test_tabs { BrowserTab, css, open_blank_tab, open_tab, wait }
-import ../adding { Pace }
 import ../rules/answers { called }
 import ../rules/link
 import ../rules/puzzle { Puzzle }
@@ -56,6 +55,15 @@ pub fn open_at(title: Str) -> BrowserTab {
   tab
 }
 
+// Returns a tab whose player has a best of six calls, and is three calls into beating it.
+pub fn halfway_to_gold() -> BrowserTab {
+  tab = open_muted()
+  call_out(tab, "LRHHHR")
+  tab.press("r")
+  call_out(tab, "HHH")
+  tab
+}
+
 pub fn link_to(sent: Puzzle) -> Text { "/?puzzle={link.write(sent)}" }
 
 // Follows a link, and waits for its par to be worked out.
@@ -105,10 +113,4 @@ pub fn copied_link(tab: BrowserTab, button: Str = "Copy link") -> Text {
   (host, path) = (rest else "").cut('/')
   expect scheme is "http" | "https" and not host.is_empty()
   "/{path else ""}"
-}
-
-pub data SlowDevice {}
-
-pub SlowDevice is Pace {
-  fn delay(self) -> Duration { 3s }
 }

@@ -1,11 +1,71 @@
-// A result link gives a friend exactly the calls that were made, or none.
+// A link that's damaged, unfinished or against the rules is refused, and changes nothing.
 import test_tabs
-import ./helpers/acting { begin_draft, call_out, choose, copied_link, follow, keep_as, open_muted }
-import ./helpers/reading { all_saved, title, toasts, your_dances }
+import ./helpers/acting {
+  begin_draft, call_out, choose, copied_link, follow, keep_as, link_to, open_muted,
+}
+import ./helpers/reading { all_saved, tally, title, toasts, your_dances }
+import ./rules/answers { hey, made, rhyz }
+import ./rules/green { Obstacle, Spot }
+import ./rules/puzzle { Puzzle }
 
 with test_tabs
 
 const damaged = "That link is damaged. Ask for it to be sent again."
+const unfinished = "That link doesn’t hold a finished dance."
+
+test "a broken link says so, and leaves the page playable" {
+  tab = open_muted(
+    each(
+      "/?dance=polka&calls=H",
+      "/?dance=trunkles&calls=HH",
+      "/?dance=trunkles&calls=é",
+      "/?dance=trunkles",
+    )
+  )
+  expect tab.is_visible(unfinished)
+  call_out(tab, "H")
+  expect tally(tab) == "1 call, par 4"
+}
+
+fn bad_links() -> List<(Text, Text)> {
+  var on_sheep = copy rhyz, wide = copy rhyz, shut_in = copy rhyz
+  on_sheep.start.poses[1].spot = Spot { x: 1, y: 1 }
+  wide.start.green.width = 7
+  for spot in [Spot { x: 0, y: 1 }, Spot { x: 1, y: 2 }] {
+    shut_in.start.green.obstacles.push(Obstacle { spot, prop: :barrel })
+  }
+
+  against_rules = "That link’s dance breaks the rules for making one."
+  [
+    (link_to(on_sheep), against_rules),
+    (link_to(wide), against_rules),
+    (link_to(shut_in), "That dance can’t be finished in 1 to 9 calls."),
+    ("{link_to(rhyz)}&calls=HLH", unfinished),
+    ("{link_to(rhyz)}&calls=", unfinished),
+    (link_to(Puzzle { ..rhyz, title: "x".repeat(41) }), against_rules),
+    (link_to(Puzzle { ..rhyz, title: " " }), against_rules),
+    (link_to(Puzzle { ..rhyz, marks: rhyz.start.poses }), against_rules),
+    (link_to(rhyz)[..90], damaged),
+    ("/?puzzle=", damaged),
+  ]
+}
+
+test "a bad link is refused with a sentence, and changes nothing" {
+  set_time_limit(120s)
+  tab = open_muted()
+  follow(tab, link_to(made("Mine", hey, "HH")))
+  call_out(tab, "HH")
+  tab.press("r")
+  call_out(tab, "L")
+  before = all_saved(tab)
+  for (address, reason) in bad_links() {
+    follow(tab, address)
+    expect toasts(tab) == reason and all_saved(tab) == before
+    expect title(tab) == "Mine" and tally(tab) == "1 call, par 2"
+  }
+
+  expect your_dances(tab) == ["Mine: Par 2 · best 2"]
+}
 
 fn link_from_gardens(letters: Str) -> Text {
   tab = open_muted(browser: "caller")
@@ -81,7 +141,7 @@ test "whatever slip a copied link's calls have, it's refused and changes nothing
 test "an empty check is damage, and a good check doesn't make calls finish another dance" {
   (query, reason) = each(
     ("dance=country-gardens&check=&calls=BHLHL", damaged),
-    ("dance=trunkles&check=5.2231054580&calls=BHLHL", "That link doesn’t hold a finished dance."),
+    ("dance=trunkles&check=5.2231054580&calls=BHLHL", unfinished),
   )
   tab = open_muted("/?{query}")
   expect toasts(tab) == reason and title(tab) == "Shepherd’s Hey"
