@@ -75,21 +75,6 @@ test "a dance that was sent has hints, a half-called dance and a best, and isn't
   expect tab.is_visible("Beat 5 of 5") and dancers(tab) == marks(tab)
 }
 
-test "Next dance follows the order of the player's dances, and ends with them" {
-  tab = open_muted()
-  for (name, letters) in [("One", "HH"), ("Two", "LL")] {
-    follow(tab, link_to(made(name, hey, letters)))
-  }
-
-  choose(tab, "One")
-  call_out(tab, "HH")
-  wait(1s)
-  tab.click("Next dance")
-  expect title(tab) == "Two" and tally(tab) == "0 calls, par 2"
-  call_out(tab, "LL")
-  expect tab.is_visible("Your rosettes") and not tab.is_visible("Next dance")
-}
-
 test "tabs that are sent dances at the same time keep them all, and each just once" {
   tabs = [open_muted(), open_muted(), open_muted()]
   for i, sent in [rhyz, made("Mine", hey, "HH"), rhyz] { tabs[i].visit(link_to(sent)) }

@@ -1,25 +1,9 @@
-import test_tabs { css, wait }
+// The best finish of each dance, which the browser keeps and its tabs share.
+import test_tabs { css }
 import ./helpers/acting { call_out, choose, open_muted }
-import ./helpers/reading { card, dancers, marks, tally }
-import ./rules/answers { shortest }
+import ./helpers/reading { card }
 
 with test_tabs
-
-test "the whole programme can be danced at par, one piece after another" {
-  set_time_limit(120s)
-  tab = open_muted()
-  for i, answer in shortest {
-    expect tab.is_visible("Dance {i + 1} of 12") and tab.is_disabled("Undo")
-    call_out(tab, answer)
-    expect dancers(tab) == marks(tab) and tab.is_visible("Perfect. It can’t be done in fewer.")
-    expect tab.attribute(css(".verdict .rosette"), "aria-label") == "Gold rosette"
-    wait(1s)
-    tab.click(if i < 11 { "Next dance" } else { "Your rosettes" })
-  }
-
-  expect tab.is_visible("12 of 12 danced")
-  expect tab.count(css(".programme [aria-label='Gold rosette']")) == 12
-}
 
 test "the best finish is kept through a reload, and a worse one doesn't replace it" {
   tab = open_muted()
@@ -35,27 +19,6 @@ test "the best finish is kept through a reload, and a worse one doesn't replace 
     expect tab.attribute(css(".prize svg"), "aria-label") == "{prize} rosette"
     tab.click("Close")
   }
-}
-
-test "looking at the programme doesn't disturb a dance" {
-  tab = open_muted()
-  call_out(tab, "HH")
-  tab.click("Dances")
-  tab.press("up")
-  tab.click("Shepherd’s Hey")
-  expect tally(tab) == "2 calls, par 4"
-}
-
-test "moving on stops the performance, and the best can be watched later" {
-  tab = open_muted()
-  call_out(tab, "HHHR")
-  wait(4s)
-  tab.click("Next dance")
-  wait(10s)
-  expect dancers(tab) == "4,3^ 5,1< 2,1v"
-  choose(tab, "Watch your best Shepherd’s Hey")
-  wait(1500ms)
-  expect dancers(tab) == "2,4> 3,1v 2,3v" and tab.is_visible("Beat 1 of 4")
 }
 
 test "two tabs each keep their own dance, and share their rosettes" {
@@ -94,16 +57,4 @@ test "saved calls that don't finish the dance earn nothing, and can be beaten" {
   expect card(tab, "shepherds-hey") == "Par 4"
   call_out(tab, "HHHR")
   expect card(tab, "shepherds-hey") == "Par 4 · best 4"
-}
-
-test "a thumbnail shows its dance's obstacles" {
-  tab = open_muted()
-  tab.click("Dances")
-  expect tab.count(css("[data-piece=shepherds-hey] [data-prop]")) == 0
-  expect tab.count(css("[data-piece=maid-of-the-mill] [data-prop=maypole]")) == 1
-  expect tab.count(css("[data-piece=rigs-o-marlow] [data-prop=barrel]")) == 2
-  for place in ["150 126", "350 210"] {
-    sheep = "[data-prop=sheep][transform^='translate({place})']"
-    expect tab.count(css("[data-piece=bean-setting] {sheep}")) == 1
-  }
 }

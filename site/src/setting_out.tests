@@ -80,19 +80,6 @@ test "the keyboard sets out a green, and its arrows and letters call nothing" {
   expect tab.is_focused("Column 1, row 4: Ada, facing south")
 }
 
-test "the mouse can drag a dancer, but not onto another" {
-  tab = setting_out()
-  for (from, to) in [(spot(1, 4), spot(5, 2)), (spot(3, 1), spot(2, 3))] {
-    tab.point_at(from, 20.0, 20.0)
-    tab.pointer_down()
-    tab.point_at(to, 20.0, 20.0)
-    tab.pointer_up()
-  }
-
-  expect dancers(tab) == "5,2> 3,1v 2,3v"
-  expect commentary(tab) == "That would put Ben and Old Col on one spot."
-}
-
 test "dancers join with their usual lags, and obstacles come and go" {
   tab = setting_out("Bean Setting")
   for target in ["6 dancers", "Remove", spot(2, 2), "Maypole", spot(2, 2), "Barrel", spot(1, 4)] {

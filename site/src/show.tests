@@ -1,5 +1,6 @@
+// A finished dance: its result, its performance and its score.
 import test_tabs { BrowserTab, becomes_true, css, role, wait }
-import ./helpers/acting { call_out, open_at, open_muted }
+import ./helpers/acting { call_out, choose, open_at, open_muted }
 import ./helpers/comparing { check_scene, names_for }
 import ./helpers/reading { dancers, line, name_tags, names, ribbon, tally }
 import ./rules/model { Walker, model_of }
@@ -66,6 +67,18 @@ test "undoing at any point in the performance goes back to calling" {
   wait(10s)
   expect dancers(tab) == "4,4> 3,3v 2,3v" and tab.is_visible("Hop")
   expect tab.count(css(".trail")) == 0 and tab.count(css(".preview")) == 0
+}
+
+test "moving on stops the performance, and the best can be watched later" {
+  tab = open_muted()
+  call_out(tab, "HHHR")
+  wait(4s)
+  tab.click("Next dance")
+  wait(10s)
+  expect dancers(tab) == "4,3^ 5,1< 2,1v"
+  choose(tab, "Watch your best Shepherd’s Hey")
+  wait(1500ms)
+  expect dancers(tab) == "2,4> 3,1v 2,3v" and tab.is_visible("Beat 1 of 4")
 }
 
 fn finish(title: Str, letters: Str) -> BrowserTab {

@@ -97,6 +97,14 @@ pub fn remove_dance(tab: BrowserTab, name: Str, reply: Str = "Remove") {
 // The top left spot is 1, 1.
 pub fn spot(column: Int, row: Int) -> Text { css("[aria-label^='Column {column}, row {row}:']") }
 
+// These are the picture's own units, as `middle_of` gives them.
+pub fn point_in_picture(tab: BrowserTab, x: Int, y: Int) {
+  tab.point_at(css(".stage"), F64(x), F64(y))
+}
+
+// Where a dancer's hat is drawn, from the middle of their spot. It's over the spot behind.
+pub const hat = (0, -56)
+
 pub fn setting_out(dance: Str = "Shepherd’s Hey") -> BrowserTab {
   tab = open_at(dance)
   choose(tab, "Make a dance")

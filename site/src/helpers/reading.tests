@@ -1,6 +1,7 @@
 // Helpers that read back what the page draws and saves.
 import test_tabs { BrowserTab, css }
 import ../rules/calls { Call }
+import ./acting { spot }
 
 pub fn title(tab: BrowserTab) -> Text { tab.texts(css(".heading h2")).join("") }
 
@@ -55,6 +56,13 @@ fn drawn_poses(tab: BrowserTab, kind: Str, pointer: Str) -> Text {
 pub fn dancers(tab: BrowserTab) -> Text { drawn_poses(tab, ".performer", ".facing") }
 
 pub fn marks(tab: BrowserTab) -> Text { drawn_poses(tab, ".mark", ".outline") }
+
+// Returns what's on each spot of the green, row by row, as in "Ada, facing south".
+pub fn contents(tab: BrowserTab, width: Size, depth: Size) -> List<Text> {
+  List.filled_by(width * depth, at => {
+    "{tab.name_of(spot(at % width + 1, at / width + 1)).cut_text(": ").1 else ""}"
+  })
+}
 
 // Returns the call that a player would take an arrow for, by where its tip is drawn. That's the
 // end of the first straight stroke of its head.

@@ -30,7 +30,7 @@ pub type Fault =
   | off_green(Thing)
   | shared(first: Thing, second: Thing)
 
-// The limits, in the ticket's own numbers.
+// The limits are spelled out again here, so that a slip in the constants above can't pass.
 pub spec fn is_fit(setup: Setup) -> Bool {
   Setup { green, poses } = setup
   3 <= green.width <= 6
