@@ -6,9 +6,9 @@ import widgets/toasts
 import ./adding
 import ./game
 import ./rules/calls
+import ./rules/finishes
 import ./rules/link
 import ./rules/programme { Piece }
-import ./rules/progress
 import ./rules/puzzle
 
 pub action copy_link() {
@@ -64,7 +64,7 @@ const out_of_bounds = "That link’s dance breaks the rules for making one."
 
 fn follow_named(id: Str, letters: Str) {
   piece = programme.find(id) else return refuse(unfinished)
-  game.receive(piece, progress.finished_dance(piece, letters) else return refuse(unfinished))
+  game.receive(piece, finishes.finished_dance(piece, letters) else return refuse(unfinished))
 }
 
 fn follow_puzzle(written: Str, letters: Text?) {
@@ -72,7 +72,7 @@ fn follow_puzzle(written: Str, letters: Text?) {
   figure = sent.figure() else return refuse(out_of_bounds)
   if not puzzle.is_title(sent.title) { return refuse(out_of_bounds) }
   answer = letters else return adding.add(sent, :puzzle_link)
-  finish = progress.finish_of(figure, answer) else return refuse(unfinished)
+  finish = finishes.finish_of(figure, answer) else return refuse(unfinished)
   adding.add(sent, :result_link(finish.history))
 }
 

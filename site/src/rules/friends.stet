@@ -2,8 +2,8 @@
 import json { Json }
 import ./calls
 import ./dance { Dance }
+import ./finishes
 import ./programme { Piece }
-import ./progress
 
 // `letters` has the written calls of the latest good link, by the piece's id.
 pub data Friends { letters: Map<Text, Text> = Map() }
@@ -13,7 +13,7 @@ pub fn Friends.dance_of(self, piece: Piece) -> Dance? {
   // Whatever was saved, it only counts if it finishes the piece.
   claim if result is some(sent) { sent.figure == piece.figure and sent.is_finished() }
 
-  progress.finished_dance(piece, try @letters.get(piece.id))
+  finishes.finished_dance(piece, try @letters.get(piece.id))
 }
 
 // The latest link is kept, even if an earlier one took fewer calls.

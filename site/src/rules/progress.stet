@@ -2,36 +2,12 @@
 import json { Json }
 import ./calls
 import ./dance { Dance }
-import ./figure { Figure }
+import ./finishes { finished_dance, is_finish_of }
 import ./programme { Piece }
 
 // `best` has the written calls of the shortest finish of each piece, by the piece's id.
 pub data Progress { latest_piece: Text = "", best: Map<Text, Text> = Map() }
 pub Progress is Json
-
-// Written calls could have come from anywhere, so they only count if they really finish the piece.
-pub fn finished_dance(piece: Piece, letters: Str) -> Dance? {
-  claim never panics
-  claim terminates
-  claim if result is some(danced) { danced.is_finished() }
-  claim if result is some(danced) {
-    danced.figure == piece.figure
-      and danced.history.map(calls.letter_of).is_prefix_of(letters.bytes)
-  }
-
-  // Every finish of the piece is accepted, and comes back beat for beat.
-  claim every danced: Dance {
-    if is_finish_of(piece, danced) and letters == calls.write(danced.history) { result == danced }
-  }
-
-  finish_of(piece.figure, letters)
-}
-
-// The same, for a figure that isn't a piece yet.
-pub fn finish_of(figure: Figure, letters: Str) -> Dance? {
-  danced = dance.replay(figure, try calls.read(letters))
-  if danced.is_finished() { danced } else { none }
-}
 
 pub fn Progress.best_dance(self, piece: Piece) -> Dance? {
   claim if result is some(best) { is_finish_of(piece, best) }
@@ -70,8 +46,4 @@ pub fn Progress.forget(edit self, piece: Piece) {
   }
 
   _ = @best.swap_remove(piece.id)
-}
-
-fn is_finish_of(piece: Piece, danced: Dance) -> Bool {
-  danced.figure == piece.figure and danced.is_finished()
 }

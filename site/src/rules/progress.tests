@@ -3,19 +3,6 @@ import ./programme
 
 const shepherds_hey = programme.pieces[0]
 
-fn accepted(letters: Str) -> Text? {
-  finished_dance(shepherds_hey, letters).map(danced => calls.write(danced.history))
-}
-
-test accepted {
-  "HHHR"   => "HHHR"
-  "HHHRLL" => "HHHR"
-  "HHHR?"  => none
-  "HHH"    => none
-  "HLHL"   => none
-  ""       => none
-}
-
 // Returns what's saved for the piece after these finishes, if `found` was saved before them.
 fn kept(found: Str, finishes: [Str]) -> Text? {
   var progress = Progress {}

@@ -3,8 +3,8 @@ import json { Json }
 import ./calls
 import ./dance
 import ./figure { Figure }
+import ./finishes
 import ./programme { Piece }
-import ./progress
 import ./puzzle { Puzzle, Solved }
 
 // An id is never used again, so a dance that's removed and then made anew has nothing of the old
@@ -27,7 +27,7 @@ fn Kept.piece(self) -> Piece? {
   claim if result is some(piece) { piece.id == @id and puzzle.of(piece) == @puzzle }
 
   figure = try @puzzle.figure()
-  par = (try progress.finish_of(figure, @answer)).history.size
+  par = (try finishes.finish_of(figure, @answer)).history.size
   Piece { id: @id, title: @puzzle.title, par, advice: "", figure }
 }
 
