@@ -64,7 +64,7 @@ pub fn halfway_to_gold() -> BrowserTab {
   tab
 }
 
-pub fn link_to(sent: Puzzle) -> Text { "/?puzzle={link.write(sent)}" }
+pub fn link_to(sent: Puzzle) -> Text { "/?puzzle={link.write_puzzle(sent)}" }
 
 // Follows a link, and waits for its par to be worked out.
 pub fn follow(tab: BrowserTab, address: Str) {
