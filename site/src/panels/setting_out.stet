@@ -65,7 +65,7 @@ pub view SettingOut(draft: Draft) {
         held={@held}
         is_placing={@held is not none or @tool is :maypole | :barrel | :sheep}
         on.press={press(value)}
-        on.sweep={move(value.0, value.1)}
+        on.drag={move(value.0, value.1)}
       />
     </Stage>
   </div>
