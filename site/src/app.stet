@@ -56,12 +56,12 @@ view Page() {
 view Scene() {
   <div class="scene">
     <Stage
-      dance={show.shown}
+      dance={show.at_playhead}
       is_moving={show.is_moving}
       considered={looking.previewed}
       has_trails={game.current.is_finished()}
     />
-    <Ribbon dance={show.shown}/>
+    <Ribbon dance={show.at_playhead}/>
   </div>
 }
 
@@ -99,7 +99,7 @@ view Desk() {
 view Remarks() {
   <div class="remarks">
     <p class="commentary" role="status" class.hint={game.offered is not none}>
-      {game.offered?.sentence() else commentary.of(show.shown)}
+      {game.offered?.sentence() else commentary.of(show.at_playhead)}
     </p>
     if not game.current.is_finished() {
       <button class="ghost" on.click={game.ask_for_hint()}>

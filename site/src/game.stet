@@ -88,7 +88,7 @@ fn come_to(chosen: Piece, next: Showing, undo: Undo) {
 pub fn open(chosen: Piece) {
   making.set_aside()
   if chosen.id != @piece.id or @current.is_finished() { come_to(chosen, :attempt, :from_save) }
-  saved.note_visit(chosen)
+  saved.note_for_new_tabs(chosen)
 }
 
 pub fn watch_best(chosen: Piece, best: Dance) {
@@ -113,7 +113,7 @@ pub fn watch_friend() {
 
 pub fn return_to_attempt() {
   come_to(@piece, :attempt, :kept)
-  saved.note_visit(@piece)
+  saved.note_for_new_tabs(@piece)
 }
 
 // Back and Forward can bring this page out of the browser's cache, with its vars as they were,
@@ -133,14 +133,14 @@ task leave_removed_piece {
 
   first = programme.pieces[0]
   come_to(first, :attempt, :from_save)
-  saved.note_visit(first)
+  saved.note_for_new_tabs(first)
 }
 
 // A reload comes back to this piece, whether the player chose it or came by a link or by Back.
-task note_shown_piece {
-  run while saved.shown_id != @piece.id
+task note_piece_for_reload {
+  run while not saved.is_noted_for_this_tab(@piece)
 
-  saved.note_shown(@piece)
+  saved.note_for_this_tab(@piece)
 }
 
 // The animation, the hint, the offer and the performance all belong to the calls as they were.

@@ -7,12 +7,12 @@ import ./looking
 import ./rules/call_log { CallLog, Order }
 import ./rules/draft { Draft, Task }
 import ./rules/puzzle
-import ./rules/setup { Change }
+import ./rules/setup { Edit }
 import ./saved
 import ./show
 import ./sound
 
-live slot = storage.slot<Draft?>(
+live stored = storage.slot<Draft?>(
   "dancers-a-beat-behind.draft",
   none,
   area: :session,
@@ -20,21 +20,21 @@ live slot = storage.slot<Draft?>(
   on.outside_change: reload_log(),
 )
 
-pub live has_draft = @slot.value is not none
+pub live has_draft = @stored.value is not none
 
 // The draft, while it's on the page in place of the game.
-pub live open: Draft? = if @slot.value?.is_open == true { @slot.value } else { none }
+pub live open: Draft? = if @stored.value?.is_open == true { @stored.value } else { none }
 
 // The draft's calls, with the undo and redo that aren't saved with it. They last until another
 // draft begins, even while this one is set aside.
-var log = CallLog(@slot.value?.history else [])
+var log = CallLog(@stored.value?.history else [])
 
 pub live can_undo = @log.can_undo()
 
 // This is true when the latest order was a call, which is then animated.
 pub var is_moving = false
 
-// Why the latest change was refused, if it was.
+// Why the latest edit or call was refused, if it was.
 pub var refusal: Text? = none
 
 pub fn begin() {
@@ -43,7 +43,7 @@ pub fn begin() {
 }
 
 pub fn resume() {
-  switch_to(Draft { ..(@slot.value else return), is_open: true })
+  switch_to(Draft { ..(@stored.value else return), is_open: true })
 }
 
 pub fn set_aside() { switch_to(Draft { ..(@open else return), is_open: false }) }
@@ -52,11 +52,11 @@ pub fn give_up() { switch_to(none) }
 
 pub fn turn_to(doing: Task) { switch_to(Draft { ..(@open else return), doing }) }
 
-// Returns false if the change is refused. The calls stay, and are danced afresh on the new green.
-pub fn set_out(change: Change) -> ignorable Bool {
+// Returns false if the edit is refused. The calls stay, and are danced afresh on the new green.
+pub fn set_out(wanted: Edit) -> ignorable Bool {
   current = @open else return false
   var start = copy current.start
-  if start.apply(change) is some(fault) {
+  if start.apply(wanted) is some(fault) {
     @refusal = fault.sentence()
     return false
   }
@@ -92,12 +92,12 @@ pub fn keep() {
 
 // The draft stays if it has changed while par was worked out, or if the browser couldn't save it.
 pub fn note_kept(kept: puzzle.Puzzle) {
-  if @slot.value?.puzzle() == kept and not saved.has_unsaved_pieces { give_up() }
+  if @stored.value?.puzzle() == kept and not saved.has_unsaved_pieces { give_up() }
 }
 
 // After Back or Forward, the slot has the draft as another page of the tab left it.
 fn reload_log() {
-  @log = CallLog(@slot.value?.history else [])
+  @log = CallLog(@stored.value?.history else [])
   clear_stage()
 }
 
@@ -110,7 +110,7 @@ fn switch_to(next: Draft?) {
 }
 
 fn save(next: Draft?) {
-  @slot.set(next)
+  @stored.set(next)
   clear_stage()
 }
 

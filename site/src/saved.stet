@@ -13,7 +13,7 @@ import ./rules/progress { Progress }
 import ./rules/puzzle { Solved }
 import ./rules/repertoire { Repertoire }
 
-live slot = storage.slot("dancers-a-beat-behind", Progress {})
+live progress = storage.slot("dancers-a-beat-behind", Progress {})
 
 // This is saved at every call, which is too often for a notice if storage is full.
 live attempts = storage.slot(
@@ -24,11 +24,9 @@ live attempts = storage.slot(
   on.outside_change: game.catch_up(),
 )
 
-live shown =
+// The id of the piece that this tab is at, or none if the tab is new.
+live tab_piece =
   storage.slot<Text?>("dancers-a-beat-behind.shown", none, area: :session, shows_notice: false)
-
-// The piece that this tab is at, or none if the tab is new.
-pub live shown_id = @shown.value
 
 live friends = storage.slot("dancers-a-beat-behind.friends", Friends {}, area: :session)
 
@@ -51,23 +49,25 @@ pub fn add(solved: Solved) -> (Piece, Bool) {
 
 pub fn remove(piece: Piece) {
   @own.change(it => it.remove(piece.id))
-  @slot.change(it => it.forget(piece))
+  @progress.change(it => it.forget(piece))
   @attempts.change(it => it.forget(piece))
   @friends.change(it => it.forget(piece))
 }
 
-// A new tab opens at the piece that was chosen last in any tab.
+// A reload opens at this tab's piece, and a new tab at the one that was chosen last in any tab.
 pub fn opening_piece() -> Piece {
-  find(@shown_id else @slot.value.latest_piece) else programme.pieces[0]
+  find(@tab_piece.value else @progress.value.latest_piece) else programme.pieces[0]
 }
 
-pub fn note_shown(piece: Piece) { @shown.set(piece.id) }
+pub fn is_noted_for_this_tab(piece: Piece) -> Bool { @tab_piece.value == piece.id }
 
-pub fn best_dance(piece: Piece) -> Dance? { @slot.value.best_dance(piece) }
+pub fn note_for_this_tab(piece: Piece) { @tab_piece.set(piece.id) }
 
-pub fn note_visit(piece: Piece) { @slot.change(it => it.latest_piece = copy piece.id) }
+pub fn note_for_new_tabs(piece: Piece) { @progress.change(it => it.latest_piece = copy piece.id) }
 
-pub fn record(piece: Piece, danced: Dance) { @slot.change(it => it.record(piece, danced)) }
+pub fn best_dance(piece: Piece) -> Dance? { @progress.value.best_dance(piece) }
+
+pub fn record(piece: Piece, danced: Dance) { @progress.change(it => it.record(piece, danced)) }
 
 pub fn attempt(piece: Piece) -> List<Call> { @attempts.value.resume(piece) }
 

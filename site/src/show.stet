@@ -8,7 +8,13 @@ pub const beat_length = 640ms
 var playhead: Int? = none
 var has_stepped = false
 
-pub live shown = if @playhead is some(beat) { game.current.rewound_to(beat) } else { game.current }
+// The dance as it stands on that beat.
+pub live at_playhead = if @playhead is some(beat) {
+  game.current.rewound_to(beat)
+} else {
+  game.current
+}
+
 pub live is_moving = if @playhead is none { game.is_moving } else { @has_stepped }
 pub live is_playing = play.running
 
@@ -17,16 +23,16 @@ pub action play(delay: Duration) {
   restart if running
 
   await sleep(delay)
-  if @shown.is_finished() {
+  if @at_playhead.is_finished() {
     move_to(0)
     await sleep(beat_length * 2)
   }
 
-  while not @shown.is_finished() {
-    @playhead = @shown.history.size + 1
+  while not @at_playhead.is_finished() {
+    @playhead = @at_playhead.history.size + 1
     @has_stepped = true
-    sound.play_latest_beat(@shown)
-    if not @shown.is_finished() { await sleep(beat_length) }
+    sound.play_latest_beat(@at_playhead)
+    if not @at_playhead.is_finished() { await sleep(beat_length) }
   }
 }
 

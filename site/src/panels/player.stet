@@ -5,7 +5,7 @@ import ../show
 import ./score { Score }
 
 pub view Player() {
-  live beat = show.shown.history.size
+  live beat = show.at_playhead.history.size
   live length = game.current.history.size
 
   <section class="player panel">
@@ -31,6 +31,9 @@ pub view Player() {
       />
     </div>
     // A friend's steps are only written out as far as they've been watched.
-    <Score dance={if game.is_from_link { show.shown } else { game.current }} playhead={@beat}/>
+    <Score
+      dance={if game.is_from_link { show.at_playhead } else { game.current }}
+      playhead={@beat}
+    />
   </section>
 }

@@ -83,7 +83,8 @@ pub fn Setup.prop_at(self, spot: Spot) -> Prop? {
 
 pub fn Setup.dancer_at(self, spot: Spot) -> Int? { @poses.find_where(pose => pose.spot == spot) }
 
-pub type Change =
+// Something that a player does to a green while setting it out.
+pub type Edit =
   | width(Int)
   | depth(Int)
   | side(count: Int)
@@ -92,12 +93,12 @@ pub type Change =
   | add(Obstacle)
   | remove(Spot)
 
-// Returns why the change was refused, if it was.
-pub fn Setup.apply(edit self, change: Change) -> Fault? {
+// Returns why the edit was refused, if it was.
+pub fn Setup.apply(edit self, wanted: Edit) -> Fault? {
   claim if result is none { is_fit(self) } else { identical(self, old self) }
 
   var changed = copy self
-  match change {
+  match wanted {
     :width(width) => changed.green.width = width
     :depth(depth) => changed.green.height = depth
     :side(count) => {

@@ -10,14 +10,14 @@ const paddock = of(figure.from_drawing("""
 
 fn at(x: Int, y: Int) -> Spot { Spot { x, y } }
 
-fn refusal(change: Change) -> Text {
+fn refusal(wanted: Edit) -> Text {
   var changed = copy paddock
-  fault = changed.apply(change) else return "allowed"
+  fault = changed.apply(wanted) else return "allowed"
   expect changed == paddock
   fault.sentence()
 }
 
-test "a change is refused with its reason" {
+test "an edit is refused with its reason" {
   expect refusal(:move(at(3, 0), at(1, 1))) == "That would put Ben and a sheep on one spot."
   expect refusal(:move(at(0, 2), at(0, 0))) == "That would put Ada and Old Col on one spot."
   expect refusal(:move(at(0, 2), at(0, 3))) == "That would leave Ada off the green."
@@ -26,17 +26,17 @@ test "a change is refused with its reason" {
   expect refusal(:add(Obstacle { spot: at(-1, 1), prop: :maypole }))
     == "That would leave a maypole off the green."
   expect refusal(:width(3)) == "That would leave Ben off the green."
-  for change in [Change.width(7), :width(2), :depth(6), :depth(2)] {
-    expect refusal(change) == "A green is 3 to 6 spots wide, and 3 to 5 deep."
+  for wanted in [Edit.width(7), :width(2), :depth(6), :depth(2)] {
+    expect refusal(wanted) == "A green is 3 to 6 spots wide, and 3 to 5 deep."
   }
 
   for count in [2, 7] { expect refusal(:side(count)) == "A side has 3 to 6 dancers." }
 }
 
-test "each change does just what it says" {
+test "each edit does just what it says" {
   var changed = copy paddock
-  for change in [
-    Change.width(6),
+  for wanted in [
+    Edit.width(6),
     :depth(5),
     :move(at(3, 0), at(5, 4)),
     :turn(at(0, 2)),
@@ -45,7 +45,7 @@ test "each change does just what it says" {
     :side(6),
     :side(5),
   ] {
-    expect changed.apply(change) is none
+    expect changed.apply(wanted) is none
   }
 
   expect changed.green
