@@ -79,7 +79,9 @@ main {
 .remarks { display: flex; align-items: center; gap: 0.5rem; min-height: 2.75rem; }
 .remarks button { flex: none; }
 .commentary { flex: 1; font: italic 1rem/1.3 var(--font-heading); }
-.commentary.hint { padding-left: 0.6rem; border-left: 4px solid #e3a81c; font-style: normal; font-weight: 700; }
+.commentary:is(.hint, .refusal) { padding-left: 0.6rem; font-style: normal; font-weight: 700; }
+.commentary.hint { border-left: 4px solid #e3a81c; }
+.commentary.refusal { border-left: 4px solid #c9302c; }
 
 .toast, dialog.confirm { overflow-wrap: anywhere; }
 

@@ -60,7 +60,7 @@ view Calling(draft: Draft) {
   </div>
   <div class="desk">
     <CallPad/>
-    <Remark usual={commentary.of(@dance)}/>
+    <Remark usual={commentary.of(@dance)} refusal={making.refusal}/>
     <Keeping draft={draft}/>
     <Roster dance={@dance}/>
   </div>

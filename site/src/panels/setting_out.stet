@@ -85,6 +85,7 @@ pub view SettingOut(draft: Draft) {
     </div>
     <Remark
       usual={@mover.map(i => "Press the spot to move {cast.member(i).title} to.") else @tool.advice}
+      refusal={making.refusal}
     />
     <div class="counts panel">
       <Count
